@@ -1,0 +1,10 @@
+// A place or a direction on the board. The origin is the board's middle, and y points down.
+pub data Vector { x: F64 = 0.0, y: F64 = 0.0 }
+pub Vector is vector
+
+// Where a clock's hand of length 1 points, once it has turned `angle` radians from twelve.
+pub fn clock_hand(angle: F64) -> Vector { Vector { x: angle.sin(), y: -angle.cos() } }
+
+pub fn Vector.dot(self, other: Vector) -> F64 { @x * other.x + @y * other.y }
+pub fn Vector.length(self) -> F64 { @dot(self).sqrt() }
+pub fn Vector.distance_to(self, other: Vector) -> F64 { (other - self).length() }
