@@ -6,5 +6,6 @@ pub Vector is vector
 pub fn clock_hand(angle: F64) -> Vector { Vector { x: angle.sin(), y: -angle.cos() } }
 
 pub fn Vector.dot(self, other: Vector) -> F64 { @x * other.x + @y * other.y }
+pub fn Vector.cross(self, other: Vector) -> F64 { @x * other.y - @y * other.x }
 pub fn Vector.length(self) -> F64 { @dot(self).sqrt() }
 pub fn Vector.distance_to(self, other: Vector) -> F64 { (other - self).length() }
