@@ -1,6 +1,4 @@
-fn path(corners: [(Int, Int)]) -> List<Vector> {
-  corners.map(((x, y)) => Vector { x: F64(x), y: F64(y) })
-}
+import ./helpers { path }
 
 test "beads are evenly spaced, however the path's places are" (corners: List<(i8, i8)>) {
   beads = beads_along(path(corners.map(((x, y)) => (Int(x), Int(y)))))

@@ -1,0 +1,56 @@
+import math { tau }
+import ./helpers { path }
+import ./line { lines_from }
+import ./vector { clock_hand }
+
+// Gives the number of loops, and then of sharp points.
+fn counts(paths: [List<Vector>]) -> (Int, Int) {
+  features = features_of(lines_from(paths))
+  (features.loops.size, features.sharp_points.size)
+}
+
+test "a wave, a wobble and a hook at the end aren't features" {
+  wave = List.filled_by(600, x => Vector { x: F64(x), y: 40.0 * (F64(x) / 40.0).sin() })
+  wobble = path([(0, 0), (100, 0), (104, 7), (108, 0), (200, 0), (190, 8)])
+  expect counts([wave]) == (0, 0)
+  expect counts([wobble]) == (0, 0)
+  expect counts([path([(5, 5)])]) == (0, 0)
+}
+
+test "a zigzag has a sharp point at each corner" {
+  features = features_of(lines_from([path([(0, 0), (60, 80), (120, 0), (180, 80)])]))
+  [first, second] = features.sharp_points else panic("there should be two")
+  expect first.distance_to(Vector { x: 60.0, y: 80.0 }) < 3.0
+  expect second.distance_to(Vector { x: 120.0 }) < 3.0
+}
+
+test "two strokes that meet at an angle make a sharp point" {
+  expect counts([path([(0, 0), (60, 80)]), path([(130, 0), (70, 84)])]) == (0, 1)
+}
+
+test "a loop is measured, and its corners aren't sharp points" {
+  square = path([(-100, 0), (60, 0), (60, 60), (0, 60), (0, -100)])
+  expect counts([square]) == (1, 0)
+  found = features_of(lines_from([square])).loops[0]
+  expect found.width.is_near(60.0, 2.0)
+  expect found.middle.distance_to(Vector { x: 30.0, y: 30.0 }) < 2.0
+}
+
+test "a sharp point whose sides just cross is still a sharp point" {
+  expect counts([path([(0, 0), (53, 100), (47, 100), (100, 0)])]) == (0, 1)
+}
+
+test "loops that overlap their neighbors are each counted once" {
+  coil =
+    List.filled_by(301, i => Vector { x: 0.5 * F64(i) } + clock_hand(tau * F64(i) / 100.0) * 50.0)
+  expect counts([coil]) == (3, 0)
+}
+
+test "a five-pointed star has no loops, and its first corner counts" {
+  star = List.filled_by(6, i => clock_hand(tau * 0.4 * F64(i)) * 200.0)
+  expect counts([star]) == (0, 5)
+}
+
+test "a line that's drawn there and back has two sharp points and no loop" {
+  expect counts([path([(0, 0), (290, -4), (-290, 6), (0, -3)])]) == (0, 2)
+}
