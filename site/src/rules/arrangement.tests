@@ -1,6 +1,4 @@
-fn ring(track: CircleSize, wheel: CircleSize, reach: Reach) -> Arrangement {
-  Arrangement { track: :ring(Ratio { track, wheel }), reach }
-}
+import ./helpers { ring, road }
 
 fn counts(arrangement: Arrangement) -> (Int, Int) {
   (arrangement.loop_count(), arrangement.sharp_point_count())
@@ -20,9 +18,9 @@ test "a ring has to be larger than its wheel, and a peg smaller than its hoop" {
 }
 
 test "on a road, the dot's place decides between waves, sharp points and loops" {
-  expect counts(Arrangement { track: :road(3), reach: 2 }) == (0, 0)
-  expect counts(Arrangement { track: :road(3), reach: 4 }) == (0, 3)
-  expect counts(Arrangement { track: :road(3), reach: 6 }) == (3, 0)
+  expect counts(road(3, 2)) == (0, 0)
+  expect counts(road(3, 4)) == (0, 3)
+  expect counts(road(3, 6)) == (3, 0)
 }
 
 test "in a ring, the wheel's size matters too" {
