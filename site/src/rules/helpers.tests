@@ -1,4 +1,5 @@
 import ./arrangement { Arrangement, CircleSize, Ratio, Reach, Track, Turns }
+import ./stroke { Point, Stroke }
 import ./vector { Vector }
 
 pub fn path(corners: [(Int, Int)]) -> List<Vector> {
@@ -30,4 +31,10 @@ pub fn road(turns: Turns, reach: Reach) -> Arrangement {
 
 pub fn ring(track: CircleSize, wheel: CircleSize, reach: Reach) -> Arrangement {
   Arrangement { track: :ring(Ratio { track, wheel }), reach }
+}
+
+pub fn stroke_along(places: [Vector]) -> Stroke {
+  var stroke = Stroke(Point.nearest(places[0]))
+  for place in places { stroke = stroke.extended_to(Point.nearest(place)) }
+  stroke
 }

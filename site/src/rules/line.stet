@@ -9,7 +9,7 @@ pub const spacing = 4.0
 const widest_seam = 30
 
 // A line with fewer beads than this is a single loop or a slip, and not a whole closed curve.
-const shortest_circuit = 80
+const shortest_circuit = 40
 
 pub data Line { beads: List<Vector>, is_closed: Bool = false }
 

@@ -4,7 +4,10 @@ import ./vector { Vector }
 
 // A crossing with less room than this is taken for a sharp point that was drawn carelessly.
 const narrowest_width = 11.0
-const most_beads = 400
+
+// This bounds the work on a long scribble. It is over half of any true curve, so it hides nothing
+// there.
+const most_beads = 600
 
 // A loop has `size` beads, from `start` on.
 pub data Loop { start: Int, size: Int, middle: Vector, width: F64 }

@@ -49,6 +49,10 @@ fn flaw_in(arrangement: Arrangement, line: Line, seen: Features) -> Flaw? {
   (loop_count, sharp_count) = (arrangement.loop_count(), arrangement.sharp_point_count())
   if line.beads.size > most_beads { return :too_long }
 
+  // A hub goes around the same circle on every lap. Drawn by hand, that would be full of loops.
+  laps = arrangement.track.ratio()?.laps() else 1
+  if arrangement.reach == 0 and laps > 1 { return :tangled }
+
   // The very smallest loops look like sharp points.
   if loop_count > 0 and not seen.sharp_points.is_empty() { return :small_loops }
   if not seen.loops.all(found => found.width >= narrowest_loop) { return :small_loops }

@@ -11,6 +11,7 @@ test "other unfair arrangements are discarded, each for its own reason" {
   expect Puzzle(ring(5, 1, 3)) fails Flaw.tight_bends
   expect Puzzle(ring(3, 1, 8)) fails Flaw.tangled
   expect Puzzle(ring(5, 2, 8)) fails Flaw.tangled
+  expect Puzzle(ring(6, 5, 0)) fails Flaw.tangled
   long = Arrangement { track: :wheel(Ratio { track: 8, wheel: 7 }), reach: 4 }
   expect Puzzle(long) fails Flaw.too_long
 }

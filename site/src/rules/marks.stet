@@ -1,0 +1,62 @@
+// Marks a sketch against a puzzle.
+import ./closeness { Closeness, Percent, closeness_of }
+import ./features { features_of }
+import ./line { Line, lines_from }
+import ./puzzle { Puzzle }
+import ./shape { Call, compare, shape_mark }
+import ./stroke { Stroke }
+import ./vector { Vector }
+
+pub const most_stars = 3
+
+pub type Stars = Int where 0 <= it <= most_stars
+
+pub data Marks { closeness: Percent, shape: Percent }
+
+// The working behind the two marks.
+pub data Report { closeness: Closeness, loops: List<Call>, sharp_points: List<Call> }
+
+pub fn lines_of(sketch: [Stroke]) -> List<Line> {
+  lines_from(sketch.map(stroke => stroke.places()))
+}
+
+pub fn report_on(sketch: [Stroke], puzzle: Puzzle) -> Report {
+  claim never uses Clock
+
+  lines = lines_of(sketch)
+  drawn = features_of(lines)
+  truth = puzzle.features
+  tips = if puzzle.arrangement().is_shuttle() {
+    with_loose_ends(drawn.sharp_points, lines)
+  } else {
+    drawn.sharp_points
+  }
+
+  Report {
+    closeness: closeness_of(lines, puzzle.line),
+    loops: compare(truth.loops.map(it => it.middle), drawn.loops.map(it => it.middle)),
+    sharp_points: compare(truth.sharp_points, tips),
+  }
+}
+
+// A shuttle's two sharp points are the ends of a straight line, which nobody should have to draw
+// twice. So the outermost ends of the sketch stand in for any that it lacks.
+fn with_loose_ends(sharp_points: [Vector], lines: [Line]) -> List<Vector> {
+  var ends = List<Vector>()
+  for line in lines {
+    if not line.is_closed { ends.extend([line.bead(0), line.bead(line.beads.size - 1)]) }
+  }
+
+  ends.sort_by(end => -end.length())
+  sharp_points + ends[..(2 - sharp_points.size).clamp(0, ends.size)]
+}
+
+pub fn Report.marks(self) -> Marks {
+  Marks { closeness: @closeness.mark(), shape: shape_mark(@loops + @sharp_points) }
+}
+
+// A vague likeness earns one star, but more than that takes both marks.
+pub fn Marks.stars(self) -> Stars {
+  weaker = min(@closeness, @shape)
+  if weaker >= 80 { 3 } else if weaker >= 50 { 2 } else if @closeness >= 30 { 1 } else { 0 }
+}

@@ -1,0 +1,93 @@
+import random
+import ./helpers { all_arrangements, path, ring, road, stroke_along }
+
+fn marks_for(puzzle: Puzzle, places: [Vector]) -> Marks {
+  report_on([stroke_along(places)], puzzle).marks()
+}
+
+test "closeness falls with the gap, and with what's left undrawn" {
+  hub = Puzzle(road(2, 0))
+  expect marks_for(hub, path([(-400, 15), (400, 15)])).closeness == 100
+
+  // A gap of 40 earns half, both ways.
+  expect marks_for(hub, path([(-400, 40), (400, 40)])).closeness == 25
+  expect marks_for(hub, path([(-400, 65), (400, 65)])).closeness == 0
+
+  // The ink covers 101 of the 201 beads, and the 16 just past its end earn 9.5 more.
+  half = report_on([stroke_along(path([(-400, 0), (0, 0)]))], hub)
+  expect half.closeness == Closeness { coverage: 54, accuracy: 100 }
+}
+
+test "shading in the whole board earns no star" {
+  scribble = List.filled_by(60, i => (15 * i - 450, if i % 2 == 0 { -200 } else { 200 }))
+  report = report_on([stroke_along(path(scribble))], Puzzle(road(2, 4)))
+  expect report.closeness.coverage == 100
+  expect report.marks().shape < 5 and report.marks().stars() == 0
+}
+
+test "the mark for shape counts what's found, misplaced, missed and extra" {
+  tire = Puzzle(road(2, 4))
+  expect marks_for(tire, path([(-200, -90), (-200, 60), (200, 60), (200, -90)])).shape == 100
+  expect marks_for(tire, path([(-200, -90), (-200, 60), (0, 60), (0, -90)])).shape == 75
+  expect marks_for(tire, path([(-200, -90), (-200, 60), (200, 60)])).shape == 50
+  expect marks_for(tire, path([(-300, -90), (-200, 60), (0, -190), (200, 60), (300, -90)])).shape
+    == 66
+  expect marks_for(tire, path([(-400, 0), (400, 0)])).shape == 0
+}
+
+test "a loop doesn't pass for a sharp point, even in the right place" {
+  expect marks_for(Puzzle(road(2, 4)), Puzzle(road(2, 6)).path).shape == 0
+  expect marks_for(Puzzle(road(2, 6)), Puzzle(road(2, 4)).path).shape == 0
+}
+
+test "on a smooth curve, each extra costs half of the mark for shape" {
+  hub = Puzzle(road(2, 0))
+  expect marks_for(hub, path([(-200, -90), (-200, 60), (200, 60)])).shape == 50
+  expect marks_for(hub, Puzzle(road(3, 4)).path).shape == 0
+}
+
+test "a shuttle's line may be drawn once, or there and back" {
+  corners: List<(Int, Int)> = each(
+    [(-295, 0), (295, 0)],
+    [(0, 0), (295, 0), (-295, 0)],
+    [(0, 0), (295, 0), (-295, 0), (0, 0)],
+  )
+  expect marks_for(Puzzle(ring(2, 1, 4)), path(corners)) == Marks { closeness: 100, shape: 100 }
+}
+
+test "stars go by the weaker mark" {
+  pairs = [(29, 100), (30, 0), (100, 49), (50, 50), (79, 100), (100, 79), (80, 80)]
+  stars = pairs.map(((closeness, shape)) => Marks { closeness, shape }.stars())
+  expect stars == [0, 1, 1, 2, 2, 2, 3]
+}
+
+// Follows the true curve with a hand that drifts and trembles, and is seen every `stride` units on
+// average. Like the dot, a hand has to slow down to turn back.
+fn traced_by_hand(puzzle: Puzzle, stride: Int) -> List<Vector> {
+  steps_unseen = (stride * puzzle.path.size).ceil_div(4 * puzzle.line.beads.size)
+  var rng = random.new(7)
+  var places = List<Vector>()
+  var traveled = 0.0
+  for step, dot in puzzle.path {
+    traveled += dot.distance_to(puzzle.path[max(step - 1, 0)])
+    if step % steps_unseen != 0 and step < puzzle.path.size - 1 { continue }
+    drift = Vector { x: (traveled / 70.0).sin(), y: (traveled / 45.0).cos() } * 4.0
+    tremble = Vector { x: rng.float(), y: rng.float() } * 1.5
+    places.push(dot + drift + tremble)
+  }
+
+  places
+}
+
+test "a shaky hand that follows the curve gets full marks in every puzzle, slow or quick" {
+  set_time_limit(120s)
+  reach = each(0..=8)
+  for arrangement in all_arrangements().filter(it => it.reach == reach) {
+    puzzle = Puzzle(arrangement) catch _ { continue }
+    for stride in [1, 6, 16] {
+      marks = marks_for(puzzle, traced_by_hand(puzzle, stride))
+      expect (arrangement, stride, marks)
+        == (arrangement, stride, Marks { closeness: 100, shape: 100 })
+    }
+  }
+}
