@@ -63,3 +63,9 @@ fn flaw_in(arrangement: Arrangement, line: Line, seen: Features) -> Flaw? {
   if 4 * seen.loops.sum(found => found.size) > 3 * line.beads.size { return :tangled }
   none
 }
+
+// The path up to a step, with as many of its places as it takes to look smooth.
+pub fn Puzzle.trail_to(self, step: Int) -> List<Vector> {
+  stride = @path.size / 720
+  List.filled_by(step.ceil_div(stride), i => @path[i * stride]) + [@path[step]]
+}

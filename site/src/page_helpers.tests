@@ -1,0 +1,27 @@
+import test_tabs { BrowserTab, css, open_blank_tab }
+import ./rules/vector { Vector }
+
+// Fewer frames make the long rolls quick to test.
+pub fn open_game(address: Str = "/") -> BrowserTab {
+  tab = open_blank_tab()
+  tab.visit(address)
+  tab.set_frame_rate(5)
+  tab
+}
+
+fn read_pair(text: Str) -> Vector {
+  [x, y] = text.words().list().filter_map(word => word.to_float()) else panic("it isn't a pair")
+  Vector { x, y }
+}
+
+// The places that a <path> goes through.
+pub fn places_of(tab: BrowserTab, selector: Str) -> List<Vector> {
+  commands = tab.attribute(css(selector), "d") else panic("it isn't a path")
+  commands.replace("M", "").split('L').list().map(pair => read_pair(pair))
+}
+
+// Whether an element's transform puts it within `slack` of a place.
+pub fn is_at(tab: BrowserTab, selector: Str, x: F64, y: F64, slack: F64 = 0.2) -> Bool {
+  transform = tab.attribute(css(selector), "transform") else panic("it has no transform")
+  read_pair(transform.replace("translate(", "").cut(')').0).distance_to(Vector { x, y }) <= slack
+}
