@@ -95,3 +95,28 @@ main { display: grid; grid-template: minmax(0, 1fr) / minmax(0, 1fr) 21.5rem; ga
 .dot { fill: var(--lamp); stroke: #fff4dc; stroke-width: 2; }
 .halo { stroke: none; opacity: 0.25; }
 .truth { stroke: var(--lamp); stroke-width: 3.5; }
+#board.open { cursor: crosshair; touch-action: none; }
+.ink { stroke: var(--ink); stroke-width: 4; }
+.seen { stroke: var(--ink); stroke-width: 1.5; stroke-dasharray: 3 4; }
+
+.hint {
+  position: absolute;
+  inset: 14px 16px auto;
+  margin: 0;
+  color: var(--faint);
+  font: italic 1.1rem var(--font-heading);
+  pointer-events: none;
+}
+
+.closed .hint { max-width: 9.5em; }
+.stage:not(.closed) .hint { top: 10%; font-size: clamp(1rem, 2vw, 1.5rem); text-align: center; }
+
+/* The panel */
+
+:where(.panel) :is(p, h2) { margin: 0; }
+.question { font-size: 1.1rem; line-height: 1.5; }
+.question strong { color: var(--lamp); }
+.reading { min-height: 3em; margin-top: auto; color: var(--faint); align-content: end; }
+.reading strong { color: var(--ink); }
+.actions { display: flex; flex-wrap: wrap; gap: 8px; }
+.actions button { flex: 1; min-height: 2.75rem; white-space: nowrap; }

@@ -1,6 +1,6 @@
 // Where the Dot Goes: sketch the path of a dot on a rolling wheel, and then watch the real one.
-import ./state/game
 import ./views/board { Board }
+import ./views/sketch_panel { SketchPanel }
 
 view Page() {
   <div class="app dark">
@@ -12,7 +12,7 @@ view Page() {
     </header>
     <main>
       <Board/>
-      <aside class="panel"><button on.click={game.nudge(0s)}>"Nudge"</button></aside>
+      <aside class="panel"><SketchPanel/></aside>
     </main>
   </div>
 }

@@ -25,3 +25,14 @@ pub fn is_at(tab: BrowserTab, selector: Str, x: F64, y: F64, slack: F64 = 0.2) -
   transform = tab.attribute(css(selector), "transform") else panic("it has no transform")
   read_pair(transform.replace("translate(", "").cut(')').0).distance_to(Vector { x, y }) <= slack
 }
+
+pub fn point_at(tab: BrowserTab, x: Int, y: Int) { tab.point_at(css("#board"), F64(x), F64(y)) }
+
+pub fn draw(tab: BrowserTab, corners: [(Int, Int)]) {
+  for i, (x, y) in corners {
+    point_at(tab, x, y)
+    if i == 0 { tab.pointer_down() }
+  }
+
+  tab.pointer_up()
+}

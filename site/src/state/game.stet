@@ -1,15 +1,28 @@
 // The round that's being played, and the rolling of its wheel.
 import math { pi }
 import ../rules/arrangement { Arrangement }
+import ../rules/features { features_of }
+import ../rules/marks { lines_of }
 import ../rules/puzzle { Puzzle }
+import ../rules/round { Edit, Round }
+import ./pen
 
-pub var puzzle = Puzzle(Arrangement { track: :road(2), reach: 4 }) catch _ { panic("it's fair") }
+pub var round =
+  Round(Puzzle(Arrangement { track: :road(2), reach: 4 }) catch _ { panic("it's fair") })
 
 // Where the wheel is, and how much of the true curve shows.
 pub var step = 0
 pub var traced_step = 0
 
-live track = @puzzle.arrangement().track
+live track = @round.puzzle.arrangement().track
+
+// What the game sees in the sketch, which the player is shown before handing it in.
+pub live drawn_features = features_of(lines_of(@round.sketch))
+
+pub fn change_sketch(change: Edit) {
+  pen.lift()
+  @round.apply(change)
+}
 
 task first_nudge { nudge(500ms) }
 

@@ -1,19 +1,67 @@
 // The board, where the wheel rolls and the player draws.
+import browser
 import ../rules/frame { Frame }
+import ../rules/vector { Vector }
 import ../state/game
+import ../state/pen
 import ./machine_picture { Dot, TrackPicture, WheelPicture }
+import ./markers { DrawnFeatures }
 import ./svg_text { path_through }
 
-pub view Board() {
-  live machine = game.puzzle.machine
-  live frame = Frame.around(@machine.arrangement.track)
+live machine = game.round.puzzle.machine
+live frame = Frame.around(@machine.arrangement.track)
 
+fn place_under(pixel: Vector, event: PointerEvent) -> Vector {
+  @frame.place_under(pixel, Vector { x: event.width, y: event.height })
+}
+
+fn press(event: PointerEvent) {
+  if event.button != 0 { return }
+  pen.put_down(:pointer(event.id), place_under(Vector { x: event.x, y: event.y }, event))
+}
+
+fn drag(event: PointerEvent) {
+  if pen.held is none { return }
+  for pixel in pixels_passed(event) { pen.move_to(:pointer(event.id), place_under(pixel, event)) }
+}
+
+// A browser sends one move for each frame. Without the places in between, a quick curve would come
+// out with corners.
+fn pixels_passed(event: PointerEvent) -> List<Vector> {
+  last = Vector { x: event.x, y: event.y }
+  corner = Vector { x: event.client_x, y: event.client_y } - last
+  move = browser.event_of(event.handle)?.as<browser.PointerEvent>() else return [last]
+  passed = move.get_coalesced_events() catch _ { return [last] }
+  passed.map(it => Vector { x: it.client_x, y: it.client_y } - corner) + [last]
+}
+
+pub view Board() {
   <div class="stage" class.closed={@machine.arrangement.track.is_closed()}>
-    <svg id="board" viewBox={@frame.view_box()} role="img" aria-label="Drawing board">
+    <svg
+      id="board"
+      class.open={game.round.is_open()}
+      viewBox={@frame.view_box()}
+      role="img"
+      aria-label="Drawing board"
+      on.pointerdown={press(event)}
+      on.pointermove={drag(event)}
+      on.pointerup={pen.let_go(:pointer(event.id))}
+      on.pointercancel={pen.let_go(:pointer(event.id))}
+    >
       <TrackPicture machine={@machine}/>
       <WheelPicture machine={@machine} step={game.step}/>
-      <path class="truth" d={path_through(game.puzzle.trail_to(game.traced_step))}/>
+      <Ink/>
+      <path class="truth" d={path_through(game.round.puzzle.trail_to(game.traced_step))}/>
+      <DrawnFeatures features={game.drawn_features}/>
       <Dot machine={@machine} step={game.step}/>
     </svg>
+    if game.round.sketch.is_empty() and pen.held is none {
+      <p class="hint">"Start at the dot, and draw where it will go."</p>
+    }
   </div>
+}
+
+view Ink() {
+  for i, stroke in game.round.sketch key i { <path class="ink" d={path_through(stroke.places())}/> }
+  if pen.held is some((_, stroke)) { <path class="ink" d={path_through(stroke.places())}/> }
 }

@@ -1,0 +1,27 @@
+// The stroke that's being drawn. It joins the sketch when the pen comes up.
+import ../rules/stroke { Point, Stroke }
+import ../rules/vector { Vector }
+import ./game
+
+pub type Holder = pointer(id: Int)
+
+// Only whoever put the pen down can move it or lift it, so a second finger does no harm.
+pub var held: (Holder, Stroke)? = none
+
+pub fn put_down(holder: Holder, place: Vector) {
+  if @held is none and game.round.is_open() { @held = (holder, Stroke(Point.nearest(place))) }
+}
+
+pub fn move_to(holder: Holder, place: Vector) {
+  (owner, stroke) = @held else return
+  if owner == holder { @held = (owner, stroke.extended_to(Point.nearest(place))) }
+}
+
+pub fn let_go(holder: Holder) {
+  if @held is some((owner, _)) and owner == holder { lift() }
+}
+
+pub fn lift() {
+  (_, stroke) = @held.take() else return
+  if stroke.has_moved() { game.change_sketch(:add(stroke)) }
+}

@@ -1,0 +1,58 @@
+import test_tabs { css }
+import ../page_helpers { draw, is_at, open_game, places_of, point_at }
+import ../rules/helpers { path }
+
+with test_tabs
+
+test "ink follows the pointer, and only while it's down" {
+  tab = open_game()
+  tab.resize(each(1280, 1000), 700)
+  expect tab.is_visible(css(".hint"))
+  corners = [(-400, -64), (-200, 60), (10, -70)]
+  draw(tab, corners)
+  point_at(tab, 300, 0)
+  expect places_of(tab, ".ink") == path(corners)
+  expect not tab.is_visible(css(".hint"))
+}
+
+test "the page says what it sees in the sketch, and where" {
+  tab = open_game()
+  draw(tab, [(-400, -64), (-200, 60), (-100, -70)])
+  expect tab.texts(css(".reading")) == ["Your sketch has no loops and 1 sharp point."]
+  expect is_at(tab, ".seen", -200.0, 60.0, slack: 4.0)
+  draw(tab, [(0, 0), (160, 0), (160, 60), (100, 60), (100, -100)])
+  expect tab.texts(css(".reading")) == ["Your sketch has 1 loop and 1 sharp point."]
+  expect tab.count(css(".seen")) == 2
+}
+
+test "Undo takes back a stroke, or a Clear" {
+  tab = open_game()
+  expect tab.is_disabled("Undo") and tab.is_disabled("Clear")
+  draw(tab, [(0, 0), (90, 0)])
+  draw(tab, [(0, 90), (90, 90)])
+  tab.click("Clear")
+  expect tab.count(css(".ink")) == 0
+  tab.click("Undo")
+  expect tab.count(css(".ink")) == 2
+  tab.click("Undo")
+  expect places_of(tab, ".ink") == path([(0, 0), (90, 0)])
+}
+
+test "a click leaves no ink" {
+  tab = open_game()
+  draw(tab, [(0, 0)])
+  expect tab.count(css(".ink")) == 0 and tab.is_disabled("Undo")
+}
+
+test "a second finger is ignored, and an interrupted stroke is kept" {
+  tab = open_game()
+  board = css("#board")
+  tab.finger_down(board, 0.0, 0.0)
+  tab.finger_down(board, 0.0, 100.0, finger: 2)
+  tab.finger_move(board, 50.0, 100.0, finger: 2)
+  tab.finger_up(finger: 2)
+  tab.finger_move(board, 160.0, 0.0)
+  tab.cancel_touch()
+  expect places_of(tab, ".ink") == path([(0, 0), (160, 0)])
+  expect tab.is_enabled("Clear")
+}

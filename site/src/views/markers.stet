@@ -1,0 +1,22 @@
+// Points out loops and sharp points on the board. A loop gets a circle, and a sharp point a
+// diamond.
+import ../rules/features { Features }
+import ./svg_text { moved_to }
+
+pub type Kind = of_loop | of_sharp_point
+
+view Outline(kind: Kind) {
+  match kind {
+    :of_loop => <circle r="13"/>
+    :of_sharp_point => <path d="M0 -17L17 0L0 17L-17 0Z"/>
+  }
+}
+
+pub view DrawnFeatures(features: Features) {
+  for i, found in features.loops key i {
+    <g class="seen" transform={moved_to(found.middle)}><Outline kind={:of_loop}/></g>
+  }
+  for i, tip in features.sharp_points key i {
+    <g class="seen" transform={moved_to(tip)}><Outline kind={:of_sharp_point}/></g>
+  }
+}

@@ -1,0 +1,31 @@
+// What's beside the board while the player sketches: the question, and the tools.
+import icons { Icon }
+import ../rules/wording
+import ../state/game
+
+pub view SketchPanel() {
+  live arrangement = game.round.puzzle.arrangement()
+  live is_blank = game.round.sketch.is_empty()
+
+  <p class="question">
+    "{wording.journey(@arrangement.track)} The dot is "
+    <strong>{wording.dot_position(@arrangement.reach)}</strong>
+    ". Where does it go?"
+  </p>
+  <p class="reading" role="status">
+    if @is_blank {
+      "Draw its whole journey, with any loops and sharp points. There's no clock."
+    } else {
+      "Your sketch has " <strong>{wording.feature_counts(game.drawn_features)}</strong> "."
+    }
+  </p>
+  <div class="actions">
+    <button on.click={game.nudge(0s)}><Icon name={icons.hand}/>"Nudge"</button>
+    <button disabled={not game.round.history.can_undo()} on.click={game.change_sketch(:undo)}>
+      <Icon name={icons.undo_2}/>"Undo"
+    </button>
+    <button disabled={@is_blank} on.click={game.change_sketch(:clear)}>
+      <Icon name={icons.eraser}/>"Clear"
+    </button>
+  </div>
+}
