@@ -98,6 +98,22 @@ main { display: grid; grid-template: minmax(0, 1fr) / minmax(0, 1fr) 21.5rem; ga
 #board.open { cursor: crosshair; touch-action: none; }
 .ink { stroke: var(--ink); stroke-width: 4; }
 .seen { stroke: var(--ink); stroke-width: 1.5; stroke-dasharray: 3 4; }
+.glow { stroke: var(--lamp); opacity: 0.1; }
+.verdict { stroke: currentColor; stroke-width: 2.5; animation: appear 0.5s; }
+.is-found { color: var(--right); }
+.is-misplaced { color: var(--nearly); }
+.is-missed, .is-extra { color: var(--wrong); }
+.is-extra > :first-child { stroke-dasharray: 3 5; }
+
+.verdict text {
+  fill: currentColor;
+  stroke: var(--sky);
+  stroke-width: 5;
+  paint-order: stroke;
+  font-size: 15px;
+  font-weight: 600;
+  text-anchor: middle;
+}
 
 .hint {
   position: absolute;
@@ -120,3 +136,32 @@ main { display: grid; grid-template: minmax(0, 1fr) / minmax(0, 1fr) 21.5rem; ga
 .reading strong { color: var(--ink); }
 .actions { display: flex; flex-wrap: wrap; gap: 8px; }
 .actions button { flex: 1; min-height: 2.75rem; white-space: nowrap; }
+.result { display: grid; gap: 14px; outline: none; animation: appear 0.5s; }
+.headline { display: flex; align-items: center; gap: 10px; font: italic 1.2rem var(--font-heading); }
+.stars, .stars span { display: inline-flex; gap: 0.1em; }
+.stars svg { width: 1.1em; height: 1.1em; fill: #34466e; stroke: none; }
+.stars .earned svg { fill: var(--lamp); }
+
+.mark h3 {
+  display: flex;
+  align-items: baseline;
+  justify-content: space-between;
+  margin: 0;
+  font: 600 0.95rem var(--font-sans);
+}
+
+.mark b { font-size: 1.5rem; line-height: 1; }
+.mark ul { margin: 0; padding: 0; color: var(--faint); font-size: 0.85rem; list-style: none; }
+.bar { height: 6px; margin: 5px 0; border-radius: 3px; background: var(--edge); overflow: hidden; }
+.bar div { height: 100%; background: var(--ink); animation: fill 0.8s ease-out; }
+.lesson { font-size: 0.95rem; line-height: 1.45; }
+.lesson strong { color: var(--lamp); }
+.replay { display: flex; align-items: center; gap: 8px; margin-top: auto; }
+.replay input { flex: 1; min-width: 0; }
+
+@keyframes appear { from { opacity: 0; } }
+@keyframes fill { from { width: 0; } }
+
+@media (prefers-reduced-motion: reduce) {
+  .bar div { animation: none; }
+}

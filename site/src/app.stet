@@ -1,5 +1,7 @@
 // Where the Dot Goes: sketch the path of a dot on a rolling wheel, and then watch the real one.
+import ./state/game
 import ./views/board { Board }
+import ./views/result_panel { ResultPanel }
 import ./views/sketch_panel { SketchPanel }
 
 view Page() {
@@ -12,7 +14,13 @@ view Page() {
     </header>
     <main>
       <Board/>
-      <aside class="panel"><SketchPanel/></aside>
+      <aside class="panel">
+        if game.phase == :marked and game.round.report is some(report) {
+          <ResultPanel report={report}/>
+        } else {
+          <SketchPanel/>
+        }
+      </aside>
     </main>
   </div>
 }

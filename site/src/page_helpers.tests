@@ -1,3 +1,4 @@
+import math { tau }
 import test_tabs { BrowserTab, css, open_blank_tab }
 import ./rules/vector { Vector }
 
@@ -35,4 +36,17 @@ pub fn draw(tab: BrowserTab, corners: [(Int, Int)]) {
   }
 
   tab.pointer_up()
+}
+
+// Draws the first puzzle's two arches, from the textbook's formula.
+pub fn draw_cycloid(tab: BrowserTab) {
+  draw(tab, List.filled_by(25, i => {
+    t = tau * F64(i) / 12.0
+    ((63.66 * (t + t.sin()) - 400.0).to_int_clamped(), (-63.66 * t.cos()).to_int_clamped())
+  }))
+}
+
+pub fn roll(tab: BrowserTab) {
+  tab.click("Roll the wheel")
+  tab.click("Skip to the end")
 }

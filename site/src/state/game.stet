@@ -24,6 +24,51 @@ pub fn change_sketch(change: Edit) {
   @round.apply(change)
 }
 
+pub type Phase = sketching | rolling | marked
+
+pub live phase: Phase = if @round.is_open() {
+  :sketching
+} else if @traced_step < @track.last_step() {
+  :rolling
+} else {
+  :marked
+}
+
+pub fn start(take puzzle: Puzzle) {
+  pen.lift()
+  roll_to_end.stop()
+  @round = Round(puzzle)
+  @step = 0
+  @traced_step = 0
+  nudge(500ms)
+}
+
+pub fn try_again() { start(@round.puzzle) }
+
+pub fn hand_in() {
+  pen.lift()
+  if not @round.is_open() or @round.sketch.is_empty() { return }
+  @round.hand_in()
+  nudge.stop()
+  roll_to_end()
+}
+
+// Stops the wheel, and puts it at a step of the journey. That would be peeking before the hand-in.
+pub fn wind_to(wanted: Int) {
+  if @round.is_open() { return }
+  roll_to_end.stop()
+  show_step(wanted)
+}
+
+pub fn skip_to_end() { wind_to(@track.last_step()) }
+
+pub action roll_to_end() {
+  restart if running
+
+  @step = 0
+  await roll_to(@track.last_step(), 3s + 6ms * @round.puzzle.line.beads.size)
+}
+
 task first_nudge { nudge(500ms) }
 
 // Rolls a little way and back again, which leaves the very beginning of the curve.
@@ -41,7 +86,13 @@ fn show_step(shown: Int) {
 }
 
 fn roll_to(goal: Int, time: Duration) {
-  start = @step
+  if Window.matches_media("(prefers-reduced-motion: reduce)") {
+    show_step(goal)
+    await sleep(700ms)
+    return
+  }
+
+  from = @step
   var progress = 0.0
   var last_frame = await Window.next_frame()
   while progress < 1.0 {
@@ -51,6 +102,6 @@ fn roll_to(goal: Int, time: Duration) {
     progress = min(progress + min(now - last_frame, 250.0) / F64(time.ms()), 1.0)
     last_frame = now
     eased = (1.0 - (pi * progress).cos()) / 2.0
-    show_step(start + (F64(goal - start) * eased).round().to_int_clamped())
+    show_step(from + (F64(goal - from) * eased).round().to_int_clamped())
   }
 }

@@ -1,11 +1,12 @@
 // The board, where the wheel rolls and the player draws.
 import browser
+import ../rules/closeness { free_gap }
 import ../rules/frame { Frame }
 import ../rules/vector { Vector }
 import ../state/game
 import ../state/pen
 import ./machine_picture { Dot, TrackPicture, WheelPicture }
-import ./markers { DrawnFeatures }
+import ./markers { DrawnFeatures, Verdicts }
 import ./svg_text { path_through }
 
 live machine = game.round.puzzle.machine
@@ -51,14 +52,23 @@ pub view Board() {
       <TrackPicture machine={@machine}/>
       <WheelPicture machine={@machine} step={game.step}/>
       <Ink/>
-      <path class="truth" d={path_through(game.round.puzzle.trail_to(game.traced_step))}/>
-      <DrawnFeatures features={game.drawn_features}/>
+      <Trail/>
+      if game.phase == :sketching { <DrawnFeatures features={game.drawn_features}/> }
+      if game.phase == :marked and game.round.report is some(report) { <Verdicts report={report}/> }
       <Dot machine={@machine} step={game.step}/>
     </svg>
     if game.round.sketch.is_empty() and pen.held is none {
       <p class="hint">"Start at the dot, and draw where it will go."</p>
     }
   </div>
+}
+
+// The glow is just as wide as the band in which ink gets full credit.
+view Trail() {
+  live curve = path_through(game.round.puzzle.trail_to(game.traced_step))
+
+  <path class="glow" stroke-width={2 * free_gap} d={@curve}/>
+  <path class="truth" d={@curve}/>
 }
 
 view Ink() {

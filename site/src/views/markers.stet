@@ -1,9 +1,11 @@
 // Points out loops and sharp points on the board. A loop gets a circle, and a sharp point a
 // diamond.
 import ../rules/features { Features }
+import ../rules/marks { Report }
+import ../rules/shape { Call }
 import ./svg_text { moved_to }
 
-pub type Kind = of_loop | of_sharp_point
+type Kind = of_loop | of_sharp_point
 
 view Outline(kind: Kind) {
   match kind {
@@ -19,4 +21,18 @@ pub view DrawnFeatures(features: Features) {
   for i, tip in features.sharp_points key i {
     <g class="seen" transform={moved_to(tip)}><Outline kind={:of_sharp_point}/></g>
   }
+}
+
+pub view Verdicts(report: Report) {
+  for i, call in report.loops key i { <Verdict call={call} kind={:of_loop}/> }
+  for i, call in report.sharp_points key i { <Verdict call={call} kind={:of_sharp_point}/> }
+}
+
+view Verdict(call: Call, kind: Kind) {
+  <g class="verdict is-{call.verdict.name}" transform={moved_to(call.place)}>
+    <Outline kind={kind}/>
+    <text y={if call.place.y > 270.0 { -24 } else { 34 }}>
+      {call.verdict.name}
+    </text>
+  </g>
 }

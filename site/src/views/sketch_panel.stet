@@ -19,12 +19,31 @@ pub view SketchPanel() {
       "Your sketch has " <strong>{wording.feature_counts(game.drawn_features)}</strong> "."
     }
   </p>
+  if game.phase == :rolling {
+    <div class="actions">
+      <button class="ghost" autofocus on.click={game.skip_to_end()}>"Skip to the end"</button>
+    </div>
+  } else {
+    <Tools/>
+  }
+  <div class="actions">
+    <button
+      class="primary"
+      disabled={@is_blank or game.phase == :rolling}
+      on.click={game.hand_in()}
+    >
+      <Icon name={icons.play}/>"Roll the wheel"
+    </button>
+  </div>
+}
+
+view Tools() {
   <div class="actions">
     <button on.click={game.nudge(0s)}><Icon name={icons.hand}/>"Nudge"</button>
     <button disabled={not game.round.history.can_undo()} on.click={game.change_sketch(:undo)}>
       <Icon name={icons.undo_2}/>"Undo"
     </button>
-    <button disabled={@is_blank} on.click={game.change_sketch(:clear)}>
+    <button disabled={game.round.sketch.is_empty()} on.click={game.change_sketch(:clear)}>
       <Icon name={icons.eraser}/>"Clear"
     </button>
   </div>

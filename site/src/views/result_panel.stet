@@ -1,0 +1,62 @@
+// What's beside the board once the wheel has rolled: the two marks, and how they came about.
+import icons { Icon }
+import ../rules/marks { Marks, Report }
+import ../rules/wording
+import ../state/game
+import ./stars { Stars }
+
+fn comment_on(marks: Marks) -> Str {
+  match marks.stars() {
+    3 => "You saw it coming."
+    2 => "Very nearly."
+    1 => "Partly there."
+    else => "Surprised?"
+  }
+}
+
+pub view ResultPanel(report: Report) {
+  live marks = report.marks()
+
+  <section id="result" class="result" tabindex="-1" autofocus aria-label="Your marks">
+    <p class="headline"><Stars count={@marks.stars()}/>{comment_on(@marks)}</p>
+    <Mark label="Closeness" mark={@marks.closeness}>
+      <li>"Covering the curve: {report.closeness.coverage}%"</li>
+      <li>"Keeping to it: {report.closeness.accuracy}%"</li>
+    </Mark>
+    <Mark label="Loops and points" mark={@marks.shape}>
+      <li>"Loops: {wording.verdict_counts(report.loops)}"</li>
+      <li>"Sharp points: {wording.verdict_counts(report.sharp_points)}"</li>
+    </Mark>
+    <p class="lesson">
+      <strong>"It's {wording.curve_name(game.round.puzzle.arrangement())}."</strong>
+    </p>
+  </section>
+  <Replay/>
+  <div class="actions">
+    <button on.click={game.try_again()}>"Try again"</button>
+  </div>
+}
+
+view Mark(label: Str, mark: Int, children: view()) {
+  <div class="mark">
+    <h3>"{label} " <b>{mark}</b></h3>
+    <div class="bar"><div style.width="{mark}%"></div></div>
+    <ul>children()</ul>
+  </div>
+}
+
+view Replay() {
+  <div class="replay">
+    <button class="ghost" on.click={game.roll_to_end()}>
+      <Icon name={icons.rotate_cw}/>"Replay"
+    </button>
+    <input
+      type="range"
+      aria-label="Wind the wheel"
+      min="0"
+      max={game.round.puzzle.arrangement().track.last_step()}
+      value={game.step}
+      on.input={game.wind_to(value)}
+    />
+  </div>
+}
