@@ -57,7 +57,7 @@ h1 img { width: 1.4em; }
 
 main { display: grid; grid-template: minmax(0, 1fr) / minmax(0, 1fr) 21.5rem; gap: 22px; }
 
-.panel { display: flex; flex-direction: column; gap: 14px; }
+.panel { display: flex; flex-direction: column; gap: 14px; outline: none; }
 
 /* The board */
 
@@ -130,6 +130,16 @@ main { display: grid; grid-template: minmax(0, 1fr) / minmax(0, 1fr) 21.5rem; ga
 /* The panel */
 
 :where(.panel) :is(p, h2) { margin: 0; }
+.panel h2 { font-size: 1.75rem; font-weight: 500; }
+.kicker { display: flex; justify-content: space-between; }
+
+.kicker, .tour h2 {
+  color: var(--faint);
+  font: 600 0.72rem/1.6 var(--font-sans);
+  letter-spacing: 0.08em;
+  text-transform: uppercase;
+}
+
 .question { font-size: 1.1rem; line-height: 1.5; }
 .question strong { color: var(--lamp); }
 .reading { min-height: 3em; margin-top: auto; color: var(--faint); align-content: end; }
@@ -158,6 +168,35 @@ main { display: grid; grid-template: minmax(0, 1fr) / minmax(0, 1fr) 21.5rem; ga
 .lesson strong { color: var(--lamp); }
 .replay { display: flex; align-items: center; gap: 8px; margin-top: auto; }
 .replay input { flex: 1; min-width: 0; }
+
+/* The tour */
+
+.tour { display: flex; flex-wrap: wrap; gap: 10px 22px; }
+.tour h2 { margin: 0 0 4px; }
+.tour div { display: flex; gap: 6px; }
+
+.tile {
+  display: flex;
+  flex: 1 1 auto;
+  flex-direction: column;
+  align-items: center;
+  justify-content: center;
+  gap: 3px;
+  width: 2.6rem;
+  height: 3.9rem;
+  padding: 4px;
+  border: 1px solid var(--edge);
+  border-radius: 10px;
+  background: var(--sky);
+  color: var(--faint);
+  font: 1.1rem var(--font-heading);
+}
+
+.tile:hover { background: var(--earth); }
+.tile[aria-current] { border-color: var(--lamp); color: var(--lamp); }
+.tile > svg { width: 100%; height: 2.3rem; fill: none; stroke: var(--lamp); stroke-linejoin: round; }
+.tile > svg path { stroke-width: 1.4; vector-effect: non-scaling-stroke; }
+.tile .stars { font-size: 0.58rem; }
 
 @keyframes appear { from { opacity: 0; } }
 @keyframes fill { from { width: 0; } }

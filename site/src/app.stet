@@ -1,26 +1,48 @@
 // Where the Dot Goes: sketch the path of a dot on a rolling wheel, and then watch the real one.
+import widgets/tooltips
+import ./rules/marks { most_stars }
+import ./rules/tour { levels }
+import ./state/course
+import ./state/saved
 import ./state/game
 import ./views/board { Board }
 import ./views/result_panel { ResultPanel }
 import ./views/sketch_panel { SketchPanel }
+import ./views/tour_strip { TourStrip }
 
 view Page() {
   <div class="app dark">
     <header class="masthead">
-      <h1>
-        <img src="/icon.svg" alt=""/>
-        "Where the Dot Goes"
-      </h1>
+      <h1><img src="/icon.svg" alt=""/>"Where the Dot Goes"</h1>
     </header>
     <main>
       <Board/>
-      <aside class="panel">
-        if game.phase == :marked and game.round.report is some(report) {
-          <ResultPanel report={report}/>
-        } else {
-          <SketchPanel/>
-        }
-      </aside>
+      <Panel/>
     </main>
+    <TourStrip/>
+    <tooltips.Tooltips/>
+  </div>
+}
+
+view Panel() {
+  <div class="panel" tabindex="-1">
+    <hgroup>
+      <p class="kicker">
+        <span>
+          if course.level_index is some(index) {
+            "Puzzle {index + 1} of {levels.size}"
+          } else {
+            "Free play"
+          }
+        </span>
+        <span>"{saved.progress.stars()} of {most_stars * levels.size} stars"</span>
+      </p>
+      <h2>{course.level?.title else "Off the tour"}</h2>
+    </hgroup>
+    if game.phase == :marked and game.round.report is some(report) {
+      <ResultPanel report={report}/>
+    } else {
+      <SketchPanel/>
+    }
   </div>
 }

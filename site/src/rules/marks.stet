@@ -1,4 +1,5 @@
 // Marks a sketch against a puzzle.
+import json { Json }
 import ./closeness { Closeness, Percent, closeness_of }
 import ./features { features_of }
 import ./line { Line, lines_from }
@@ -12,6 +13,7 @@ pub const most_stars = 3
 pub type Stars = Int where 0 <= it <= most_stars
 
 pub data Marks { closeness: Percent, shape: Percent }
+pub Marks is Json
 
 // The working behind the two marks.
 pub data Report { closeness: Closeness, loops: List<Call>, sharp_points: List<Call> }

@@ -1,14 +1,14 @@
 // The round that's being played, and the rolling of its wheel.
 import math { pi }
-import ../rules/arrangement { Arrangement }
 import ../rules/features { features_of }
 import ../rules/marks { lines_of }
 import ../rules/puzzle { Puzzle }
 import ../rules/round { Edit, Round }
+import ../rules/tour
+import ./saved
 import ./pen
 
-pub var round =
-  Round(Puzzle(Arrangement { track: :road(2), reach: 4 }) catch _ { panic("it's fair") })
+pub var round = Round(tour.levels[saved.progress.first_unplayed() else 0].puzzle())
 
 // Where the wheel is, and how much of the true curve shows.
 pub var step = 0
@@ -35,8 +35,9 @@ pub live phase: Phase = if @round.is_open() {
 }
 
 pub fn start(take puzzle: Puzzle) {
+  // Someone who leaves while the wheel is rolling still gets their marks.
+  skip_to_end()
   pen.lift()
-  roll_to_end.stop()
   @round = Round(puzzle)
   @step = 0
   @traced_step = 0
@@ -81,8 +82,14 @@ pub action nudge(delay: Duration) {
 }
 
 fn show_step(shown: Int) {
+  was_rolling = @phase == :rolling
   @step = shown
   @traced_step = max(@traced_step, shown)
+
+  // If the marks were recorded any sooner, the tour's tile would give the answer away.
+  if was_rolling and @phase == :marked and @round.report is some(report) {
+    saved.record(@round.puzzle.arrangement(), report.marks())
+  }
 }
 
 fn roll_to(goal: Int, time: Duration) {

@@ -2,6 +2,7 @@
 import icons { Icon }
 import ../rules/marks { Marks, Report }
 import ../rules/wording
+import ../state/course
 import ../state/game
 import ./stars { Stars }
 
@@ -29,11 +30,15 @@ pub view ResultPanel(report: Report) {
     </Mark>
     <p class="lesson">
       <strong>"It's {wording.curve_name(game.round.puzzle.arrangement())}."</strong>
+      if course.level is some(level) { " {level.lesson}" }
     </p>
   </section>
   <Replay/>
   <div class="actions">
     <button on.click={game.try_again()}>"Try again"</button>
+    <button class="primary" on.click={course.play_next()}>
+      "Next"<Icon name={icons.arrow_right}/>
+    </button>
   </div>
 }
 

@@ -1,0 +1,28 @@
+// The player's best marks on each level of the tour.
+import json { Json }
+import ./marks { Marks }
+import ./tour { levels }
+
+// The keys are the levels' titles.
+pub data Progress { best: Map<Text, Marks> = Map() }
+pub Progress is Json
+
+pub fn Progress.record(edit self, title: Str, marks: Marks) {
+  claim @best.get(title) is some(kept) and kept.stars() >= marks.stars()
+
+  // Playing again never costs a star, on this level or any other.
+  claim every played, earlier in old @best {
+    @best.get(played) is some(now) and now.stars() >= earlier.stars()
+  }
+
+  if @best.get(title) is some(best) and rank(best) >= rank(marks) { return }
+  @best[title] = marks
+}
+
+fn rank(marks: Marks) -> (Int, Int) { (marks.stars(), marks.closeness + marks.shape) }
+
+pub fn Progress.stars(self) -> Int { levels.sum(level => @best.get(level.title)?.stars() else 0) }
+
+pub fn Progress.first_unplayed(self) -> Int? {
+  levels.find_where(level => not @best.has(level.title))
+}

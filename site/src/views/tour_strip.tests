@@ -1,0 +1,53 @@
+import test_tabs { css, wait }
+import ../page_helpers { draw, draw_cycloid, open_game, places_of, roll }
+
+with test_tabs
+
+test "the best marks are kept, and a reload goes on from the first level that's left" {
+  tab = open_game()
+  expect tab.texts(css(".kicker span")) == ["Puzzle 1 of 18", "0 of 54 stars"]
+  draw_cycloid(tab)
+  roll(tab)
+  expect tab.has_text(css(".lesson"), "The bottom of a rolling tire is standing still.")
+  tab.click("Try again")
+  draw(tab, [(0, 0), (90, 0)])
+  roll(tab)
+  tab.click("Next")
+  draw(tab, [(-400, 0), (0, 0)])
+  roll(tab)
+  expect tab.texts(css(".mark"))[0] == "Closeness 54 Covering the curve: 54% Keeping to it: 100%"
+  tab.reload()
+  expect tab.texts(css(".kicker span")) == ["Puzzle 3 of 18", "5 of 54 stars"]
+  expect tab.is_visible("1. A spot on a tire, 3 stars") and tab.is_visible("2. The axle, 2 stars")
+  expect places_of(tab, ".tile:nth-child(2) > svg path").all(place => place.y == 0.0)
+}
+
+test "a tile keeps its secret while the wheel rolls, but leaving early loses no marks" {
+  tab = open_game()
+  draw_cycloid(tab)
+  tab.click("Roll the wheel")
+  wait(1s)
+  expect tab.count(css(".tile > svg")) == 0
+  tab.click("8. Three to one")
+  wait(9s)
+  expect tab.count(css(".tile > svg")) == 1 and tab.is_visible("1. A spot on a tire, 3 stars")
+  expect tab.count(css(".ink")) == 0 and tab.is_disabled("Roll the wheel")
+}
+
+test "a click on the current level keeps the sketch" {
+  tab = open_game()
+  draw(tab, [(0, 0), (90, 0)])
+  tab.click("1. A spot on a tire")
+  expect tab.count(css(".ink")) == 1
+}
+
+test "two tabs that play at the same time both keep their stars" {
+  (first, second) = (open_game(), open_game())
+  second.click("2. The axle")
+  draw(second, [(-400, 0), (400, 0)])
+  draw_cycloid(first)
+  first.click("Roll the wheel")
+  second.click("Roll the wheel")
+  wait(6s)
+  for tab in [first, second] { expect tab.is_visible("6 of 54 stars") }
+}
