@@ -32,11 +32,10 @@
 
 .app {
   display: grid;
-  grid-template: auto minmax(0, 1fr) auto / minmax(0, 1fr);
+  grid-template: auto 1fr auto / minmax(0, 1fr);
   gap: 14px;
   max-width: 1600px;
-  height: 100dvh;
-  min-height: 40rem;
+  min-height: 100dvh;
   margin: auto;
   padding: 14px 20px;
 }
@@ -55,7 +54,7 @@ h1 {
 
 h1 img { width: 1.4em; }
 
-main { display: grid; grid-template: minmax(0, 1fr) / minmax(0, 1fr) 21.5rem; gap: 22px; }
+main { display: grid; grid-template-columns: minmax(0, 1fr) 21.5rem; gap: 22px; min-height: 31rem; }
 
 .panel { display: flex; flex-direction: column; gap: 14px; outline: none; }
 
@@ -71,6 +70,7 @@ main { display: grid; grid-template: minmax(0, 1fr) / minmax(0, 1fr) 21.5rem; ga
 
 #board {
   position: absolute;
+  scroll-margin-top: 8rem;
   width: 100%;
   height: 100%;
   fill: none;
@@ -94,11 +94,12 @@ main { display: grid; grid-template: minmax(0, 1fr) / minmax(0, 1fr) 21.5rem; ga
 .arm.beyond { stroke-width: 4; }
 .dot { fill: var(--lamp); stroke: #fff4dc; stroke-width: 2; }
 .halo { stroke: none; opacity: 0.25; }
-.truth { stroke: var(--lamp); stroke-width: 3.5; }
+.truth { stroke: var(--lamp); stroke-width: 3.5; filter: drop-shadow(0 0 5px #ff9a1f); }
 #board.open { cursor: crosshair; touch-action: none; }
 .ink { stroke: var(--ink); stroke-width: 4; }
 .seen { stroke: var(--ink); stroke-width: 1.5; stroke-dasharray: 3 4; }
-.glow { stroke: var(--lamp); opacity: 0.1; }
+.glow { stroke: #ff7a2f; opacity: 0.09; }
+.afterimage { stroke: var(--lamp); opacity: 0.22; }
 .verdict { stroke: currentColor; stroke-width: 2.5; animation: appear 0.5s; }
 .is-found { color: var(--right); }
 .is-misplaced { color: var(--nearly); }
@@ -113,6 +114,7 @@ main { display: grid; grid-template: minmax(0, 1fr) / minmax(0, 1fr) 21.5rem; ga
   font-size: 15px;
   font-weight: 600;
   text-anchor: middle;
+  dominant-baseline: middle;
 }
 
 .hint {
@@ -127,10 +129,25 @@ main { display: grid; grid-template: minmax(0, 1fr) / minmax(0, 1fr) 21.5rem; ga
 .closed .hint { max-width: 9.5em; }
 .stage:not(.closed) .hint { top: 10%; font-size: clamp(1rem, 2vw, 1.5rem); text-align: center; }
 
+.legend {
+  position: absolute;
+  inset: 12px auto auto 14px;
+  margin: 0;
+  padding: 0;
+  font-size: 0.8rem;
+  list-style: none;
+  pointer-events: none;
+}
+
+.legend li { display: flex; align-items: center; gap: 6px; }
+.legend li::before { content: ""; width: 14px; border-top: 3px solid; border-radius: 2px; }
+.yours { color: var(--ink); }
+.true { color: var(--lamp); }
+
 /* The panel */
 
 :where(.panel) :is(p, h2) { margin: 0; }
-.panel h2 { font-size: 1.75rem; font-weight: 500; }
+.panel h2 { font: 500 1.85rem/1.25 var(--font-heading); }
 .kicker { display: flex; justify-content: space-between; }
 
 .kicker, .tour h2 {
@@ -142,6 +159,9 @@ main { display: grid; grid-template: minmax(0, 1fr) / minmax(0, 1fr) 21.5rem; ga
 
 .question { font-size: 1.1rem; line-height: 1.5; }
 .question strong { color: var(--lamp); }
+.how-to { margin: 0; padding: 16px 0 0 1.4em; border-top: 1px solid var(--edge); color: var(--faint); }
+.how-to li + li { margin-top: 10px; }
+.how-to li::marker { color: var(--lamp); }
 .reading { min-height: 3em; margin-top: auto; color: var(--faint); align-content: end; }
 .reading strong { color: var(--ink); }
 .actions { display: flex; flex-wrap: wrap; gap: 8px; }
@@ -203,4 +223,32 @@ main { display: grid; grid-template: minmax(0, 1fr) / minmax(0, 1fr) 21.5rem; ga
 
 @media (prefers-reduced-motion: reduce) {
   .bar div { animation: none; }
+}
+
+/* On a narrow screen, the board goes under the title, where nothing that changes can move it. */
+@media (max-width: 820px) and (min-height: 501px), (max-width: 560px) {
+  .app { grid-template-rows: none; align-content: start; padding: 10px 10px 24px; }
+  h1 { gap: 6px; font-size: 1.25rem; }
+  main { display: flex; flex-direction: column; gap: 10px; }
+  .panel { display: contents; }
+  .panel hgroup { order: -1; }
+  .stage { aspect-ratio: 3 / 2; }
+  .stage.closed { aspect-ratio: 1; width: 100%; max-height: 62dvh; }
+}
+
+/* A phone on its side gives the board the whole height, and the rest is scrolled to. */
+@media (max-height: 500px) and (min-width: 561px) {
+  .app { grid-template-rows: none; gap: 6px; padding: 4px 10px 16px; }
+  h1 { font-size: 1.1rem; }
+  main { grid-template-columns: minmax(0, 1fr) 16.5rem; gap: 12px; height: calc(100dvh - 3.75rem); }
+  .panel { gap: 6px; overflow-y: auto; }
+}
+
+@media (max-width: 820px), (max-height: 500px) {
+  .how-to, .closed .legend { display: none; }
+  .panel h2 { font-size: 1.35rem; }
+  .question { font-size: 0.95rem; }
+  main, .reading { min-height: 0; }
+  .closed .hint { inset: 8px 10px auto; max-width: 7em; font-size: 0.8rem; }
+  .sign, .verdict text { font-size: 22px; }
 }

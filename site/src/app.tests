@@ -1,5 +1,5 @@
-import test_tabs { wait }
-import ./page_helpers { is_at, open_game, places_of }
+import test_tabs { css, wait }
+import ./page_helpers { draw, is_at, open_game, places_of, roll }
 
 with test_tabs
 
@@ -12,4 +12,16 @@ test "the wheel is nudged a twelfth of a turn, and rolls back to leave just that
   wait(3s)
   expect is_at(tab, ".dot", -400.0, -63.7) and is_at(tab, ".wheel", -400.0, 0.0)
   expect places_of(tab, ".truth").last().map(end => (end.x, end.y)) == (-334.8, -55.1)
+}
+
+test "the page fits a phone either way up, and the board holds still while it's played" {
+  tab = open_game()
+  (width, height) = each((360, 740), (844, 390))
+  tab.resize(width, height)
+  board = tab.bounding_box(css("#board"))
+  draw(tab, [(0, 0), (90, 0)])
+  expect tab.bounding_box(css("#board")) == board and board.y + board.height <= F64(height)
+  roll(tab)
+  expect tab.bounding_box(css("#board")) == board
+  expect not tab.overflows_horizontally(css("html"))
 }

@@ -41,6 +41,7 @@ pub fn start(take puzzle: Puzzle) {
   @round = Round(puzzle)
   @step = 0
   @traced_step = 0
+  Window.scroll_into_view("board")
   nudge(500ms)
 }
 

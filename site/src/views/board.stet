@@ -5,7 +5,7 @@ import ../rules/frame { Frame }
 import ../rules/vector { Vector }
 import ../state/game
 import ../state/pen
-import ./machine_picture { Dot, TrackPicture, WheelPicture }
+import ./machine_picture { Afterimages, Dot, TrackPicture, WheelPicture }
 import ./markers { DrawnFeatures, Verdicts }
 import ./svg_text { path_through }
 
@@ -50,6 +50,9 @@ pub view Board() {
       on.pointercancel={pen.let_go(:pointer(event.id))}
     >
       <TrackPicture machine={@machine}/>
+      if game.phase != :sketching {
+        <Afterimages machine={@machine} until_step={game.traced_step}/>
+      }
       <WheelPicture machine={@machine} step={game.step}/>
       <Ink/>
       <Trail/>
@@ -59,6 +62,10 @@ pub view Board() {
     </svg>
     if game.round.sketch.is_empty() and pen.held is none {
       <p class="hint">"Start at the dot, and draw where it will go."</p>
+    } else if game.phase != :sketching {
+      <ul class="legend">
+        <li class="yours">"Your sketch"</li><li class="true">"The real path"</li>
+      </ul>
     }
   </div>
 }

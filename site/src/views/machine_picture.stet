@@ -7,6 +7,7 @@ import ./svg_text { moved_to, path_through }
 
 const notches_per_size = 12
 const spoke_count = 6
+const afterimage_count = 60
 
 // The ground goes on this far to each side, to fill even a very wide window.
 const ground_margin = 900.0
@@ -70,6 +71,16 @@ pub view WheelPicture(machine: Machine, step: Int) {
     class.beyond={machine.arrangement.reach > rim}
     d={path_through([@pose.hub, @pose.dot])}
   />
+}
+
+// The dot's arm as a strobe light would have caught it, which shows where the dot is slow.
+pub view Afterimages(machine: Machine, until_step: Int) {
+  live interval = machine.arrangement.track.last_step() / afterimage_count
+
+  for i in 0..until_step / @interval {
+    pose = machine.pose_at(i * @interval)
+    <path class="afterimage" d={path_through([pose.hub, pose.dot])}/>
+  }
 }
 
 pub view Dot(machine: Machine, step: Int) {

@@ -29,9 +29,13 @@ pub view Verdicts(report: Report) {
 }
 
 view Verdict(call: Call, kind: Kind) {
+  // An extra is often right beside a missed one, so their labels go on opposite sides.
+  live is_at_edge = call.place.y.abs() > 270.0
+  live is_label_above = if @is_at_edge { call.place.y > 0.0 } else { call.verdict == :extra }
+
   <g class="verdict is-{call.verdict.name}" transform={moved_to(call.place)}>
     <Outline kind={kind}/>
-    <text y={if call.place.y > 270.0 { -24 } else { 34 }}>
+    <text y={if @is_label_above { -25 } else { 27 }}>
       {call.verdict.name}
     </text>
   </g>

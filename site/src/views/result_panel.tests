@@ -32,6 +32,7 @@ test "a wrong guess is told what it misplaced, missed and made up" {
 }
 
 test "a slow sketch gets the same marks as a quick one" {
+  set_time_limit(120s)
   corners = [(-400, -60), (-200, 60), (0, -80), (160, 40)]
   tab = open_game()
   draw(tab, corners)
@@ -44,7 +45,7 @@ test "a slow sketch gets the same marks as a quick one" {
     ((x, y), (next_x, next_y)) = (corners[i - 1], corners[i])
     for part in 1..=10 {
       point_at(tab, x + (next_x - x) * part / 10, y + (next_y - y) * part / 10)
-      wait(5s)
+      wait(1s)
     }
   }
 

@@ -12,9 +12,14 @@ pub view SketchPanel() {
     <strong>{wording.dot_position(@arrangement.reach)}</strong>
     ". Where does it go?"
   </p>
+  <ol class="how-to">
+    <li>"Watch the nudge. The wheel never slips."</li>
+    <li>"Sketch the dot's whole journey, with any loops and sharp points."</li>
+    <li>"Roll the wheel. You get one mark for closeness, and one for loops and points."</li>
+  </ol>
   <p class="reading" role="status">
     if @is_blank {
-      "Draw its whole journey, with any loops and sharp points. There's no clock."
+      "Take your time, and as many strokes as you like."
     } else {
       "Your sketch has " <strong>{wording.feature_counts(game.drawn_features)}</strong> "."
     }
