@@ -186,6 +186,7 @@ main { display: grid; grid-template-columns: minmax(0, 1fr) 21.5rem; gap: 22px; 
 .bar div { height: 100%; background: var(--ink); animation: fill 0.8s ease-out; }
 .lesson { font-size: 0.95rem; line-height: 1.45; }
 .lesson strong { color: var(--lamp); }
+.farewell { color: var(--right); }
 .replay { display: flex; align-items: center; gap: 8px; margin-top: auto; }
 .replay input { flex: 1; min-width: 0; }
 
@@ -245,6 +246,8 @@ main { display: grid; grid-template-columns: minmax(0, 1fr) 21.5rem; gap: 22px; 
 }
 
 @media (max-width: 820px), (max-height: 500px) {
+  .masthead span { position: absolute; clip-path: inset(50%); width: 1px; overflow: hidden; }
+  .masthead button { padding-inline: 9px; }
   .how-to, .closed .legend { display: none; }
   .panel h2 { font-size: 1.35rem; }
   .question { font-size: 0.95rem; }

@@ -1,4 +1,5 @@
 // Where the Dot Goes: sketch the path of a dot on a rolling wheel, and then watch the real one.
+import widgets/toasts
 import widgets/tooltips
 import ./rules/marks { most_stars }
 import ./rules/tour { levels }
@@ -6,20 +7,20 @@ import ./state/course
 import ./state/saved
 import ./state/game
 import ./views/board { Board }
+import ./views/masthead { Masthead }
 import ./views/result_panel { ResultPanel }
 import ./views/sketch_panel { SketchPanel }
 import ./views/tour_strip { TourStrip }
 
 view Page() {
   <div class="app dark">
-    <header class="masthead">
-      <h1><img src="/icon.svg" alt=""/>"Where the Dot Goes"</h1>
-    </header>
+    <Masthead/>
     <main>
       <Board/>
       <Panel/>
     </main>
     <TourStrip/>
+    <toasts.ToastList/>
     <tooltips.Tooltips/>
   </div>
 }

@@ -6,9 +6,10 @@ import ../rules/puzzle { Puzzle }
 import ../rules/round { Edit, Round }
 import ../rules/tour
 import ./saved
+import ./address
 import ./pen
 
-pub var round = Round(tour.levels[saved.progress.first_unplayed() else 0].puzzle())
+pub var round = Round(opening_puzzle())
 
 // Where the wheel is, and how much of the true curve shows.
 pub var step = 0
@@ -34,10 +35,15 @@ pub live phase: Phase = if @round.is_open() {
   :marked
 }
 
+fn opening_puzzle() -> Puzzle {
+  address.linked_puzzle() else tour.levels[saved.progress.first_unplayed() else 0].puzzle()
+}
+
 pub fn start(take puzzle: Puzzle) {
   // Someone who leaves while the wheel is rolling still gets their marks.
   skip_to_end()
   pen.lift()
+  address.follow(puzzle.arrangement())
   @round = Round(puzzle)
   @step = 0
   @traced_step = 0

@@ -18,7 +18,7 @@ fn comment_on(marks: Marks) -> Str {
 pub view ResultPanel(report: Report) {
   live marks = report.marks()
 
-  <section id="result" class="result" tabindex="-1" autofocus aria-label="Your marks">
+  <section class="result" tabindex="-1" autofocus aria-label="Your marks">
     <p class="headline"><Stars count={@marks.stars()}/>{comment_on(@marks)}</p>
     <Mark label="Closeness" mark={@marks.closeness}>
       <li>"Covering the curve: {report.closeness.coverage}%"</li>
@@ -32,6 +32,11 @@ pub view ResultPanel(report: Report) {
       <strong>"It's {wording.curve_name(game.round.puzzle.arrangement())}."</strong>
       if course.level is some(level) { " {level.lesson}" }
     </p>
+    if course.is_tour_over {
+      <p class="farewell">
+        "That was the whole tour. From here on, the wheels are dealt at random."
+      </p>
+    }
   </section>
   <Replay/>
   <div class="actions">

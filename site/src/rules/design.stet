@@ -1,0 +1,59 @@
+// A design is a choice for each of an arrangement's parts. Unlike an arrangement, its parts may not
+// fit together.
+import random
+import ./arrangement {
+  Arrangement, CircleSize, HillCount, Ratio, Reach, Track, Turns, largest_size, longest_reach, rim,
+}
+import ./puzzle { Puzzle }
+
+pub table Kind | label: Str {
+  road         | "Road"
+  hills        | "Hills"
+  ring         | "Ring"
+  wheel        | "Wheel"
+  peg          | "Peg"
+}
+
+pub data Design {
+  kind: Kind = :ring,
+  turns: Turns = 3,
+  hills: HillCount = 2,
+  ratio: Ratio = Ratio { track: 5, wheel: 1 },
+  reach: Reach = 7,
+}
+
+// This is none if the wheel and the track don't fit one inside the other.
+pub fn Design.arrangement(self) -> Arrangement? {
+  track: Track = match @kind {
+    :road => :road(@turns)
+    :hills => :hills(@turns, @hills)
+    :ring => :ring(@ratio)
+    :wheel => :wheel(@ratio)
+    :peg => :peg(@ratio)
+  }
+
+  if track.has_room() { Arrangement { track, reach: @reach } } else { none }
+}
+
+// Tries designs at random, and discards them until one is both fair and new.
+pub fn deal(seed: Int, last: Arrangement) -> Puzzle {
+  claim result.arrangement() != last
+
+  var rng = random.new(seed)
+  loop {
+    arrangement = random_design(edit rng).arrangement() else continue
+    if arrangement == last { continue }
+    return Puzzle(arrangement) catch _ { continue }
+  }
+}
+
+// Only a dot on the rim makes sharp points, so that comes up more than its share.
+fn random_design(edit rng: random.Rng) -> Design {
+  Design {
+    kind: Kind.all[rng.below(Kind.all.size)],
+    turns: 2 + rng.below(3),
+    hills: 1 + rng.below(3),
+    ratio: Ratio { track: 1 + rng.below(largest_size), wheel: 1 + rng.below(3) },
+    reach: if rng.chance(0.2) { rim } else { 1 + rng.below(longest_reach) },
+  }
+}

@@ -1,0 +1,9 @@
+import ./helpers { road }
+
+test "deals are varied, and have loops, sharp points and smooth curves among them" {
+  dealt = List.filled_by(100, seed => deal(seed, road(2, 4)).arrangement())
+  expect Set.of(dealt).size > 60
+  expect 20 <= dealt.count(it => it.loop_count() > 0) <= 50
+  expect 20 <= dealt.count(it => it.sharp_point_count() > 0) <= 50
+  expect 30 <= dealt.count(it => it.track.is_closed()) <= 80
+}
