@@ -68,7 +68,7 @@ main { display: grid; grid-template-columns: minmax(0, 1fr) 21.5rem; gap: 22px; 
   background: radial-gradient(#ffffff14 1px, transparent 1.5px) center / 28px 28px, var(--sky);
 }
 
-#board {
+.stage > svg {
   position: absolute;
   scroll-margin-top: 8rem;
   width: 100%;
@@ -218,6 +218,20 @@ main { display: grid; grid-template-columns: minmax(0, 1fr) 21.5rem; gap: 22px; 
 .tile > svg { width: 100%; height: 2.3rem; fill: none; stroke: var(--lamp); stroke-linejoin: round; }
 .tile > svg path { stroke-width: 1.4; vector-effect: non-scaling-stroke; }
 .tile .stars { font-size: 0.58rem; }
+
+/* The workshop */
+
+dialog.workshop { width: min(52rem, 100vw - 20px); max-width: none; }
+.workshop h2 { font: 500 1.5rem var(--font-heading); }
+.bench { display: grid; grid-template-columns: repeat(auto-fit, minmax(min(19rem, 100%), 1fr)); gap: 20px; }
+.bench .stage { aspect-ratio: auto; min-height: 11rem; }
+.bench form { display: flex; flex-direction: column; gap: 14px; min-height: 23rem; }
+.bench .segmented { display: flex; width: 100%; }
+.bench .segmented button { flex: 1; }
+.setting { position: relative; }
+.setting output { position: absolute; top: 0; right: 0; color: var(--lamp); }
+.outcome { margin: auto 0 0; color: var(--right); }
+.outcome.refused { color: var(--wrong); }
 
 @keyframes appear { from { opacity: 0; } }
 @keyframes fill { from { width: 0; } }
