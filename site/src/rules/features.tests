@@ -54,3 +54,12 @@ test "a five-pointed star has no loops, and its first corner counts" {
 test "a line that's drawn there and back has two sharp points and no loop" {
   expect counts([path([(0, 0), (290, -4), (-290, 6), (0, -3)])]) == (0, 2)
 }
+
+test "a figure of eight has two loops" {
+  eight = List.filled_by(101, i => {
+    t = tau * F64(i) / 100.0 + 0.5
+    Vector { x: 290.0 * t.sin(), y: 90.0 * (2.0 * t).sin() }
+  })
+
+  expect counts([eight]) == (2, 0)
+}

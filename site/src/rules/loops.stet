@@ -5,12 +5,11 @@ import ./vector { Vector }
 // A crossing with less room than this is taken for a sharp point that was drawn carelessly.
 const narrowest_width = 11.0
 
-// This bounds the work on a long scribble. It is over half of any true curve, so it hides nothing
-// there.
+// This bounds the work on a long scribble. No stretch of a puzzle's curve is cut short by it.
 const most_beads = 600
 
 // A loop has `size` beads, from `start` on.
-pub data Loop { start: Int, size: Int, middle: Vector, width: F64 }
+pub data Loop { start: Int, size: Int, middle: Vector, width: F64, is_clockwise: Bool }
 
 pub fn Loop.has(self, position: Int, line: Line) -> Bool {
   (position - @start).floor_mod(line.beads.size) < @size
@@ -54,7 +53,16 @@ fn crossed_stretches(line: Line) -> List<Loop> {
     }
   }
 
-  found.filter(has_room)
+  (found + found.filter_map(stretch => other_half(stretch, line))).filter(has_room)
+}
+
+// A crossing cuts a closed line in two. The longer part is only a loop in a figure of eight, where
+// it's about the same size and goes around the other way.
+fn other_half(stretch: Loop, line: Line) -> Loop? {
+  size = line.beads.size - stretch.size
+  if not line.is_closed or 2 * size > 3 * stretch.size { return none }
+  rest = measured(line, (stretch.start + stretch.size) % line.beads.size, size)
+  if rest.is_clockwise == stretch.is_clockwise { none } else { rest }
 }
 
 // A long sliver is a line that was retraced, however much it holds.
@@ -80,5 +88,6 @@ fn measured(line: Line, start: Int, size: Int) -> Loop {
     area += line.bead(start + i).cross(line.bead(start + (i + 1) % size)) / 2.0
   }
 
-  Loop { start, size, middle: sum / F64(size), width: 4.0 * area.abs() / (F64(size) * spacing) }
+  width = 4.0 * area.abs() / (F64(size) * spacing)
+  Loop { start, size, middle: sum / F64(size), width, is_clockwise: area > 0.0 }
 }
