@@ -95,8 +95,11 @@ main { display: grid; grid-template-columns: minmax(0, 1fr) 21.5rem; gap: 22px; 
 .dot { fill: var(--lamp); stroke: #fff4dc; stroke-width: 2; }
 .halo { stroke: none; opacity: 0.25; }
 .truth { stroke: var(--lamp); stroke-width: 3.5; filter: drop-shadow(0 0 5px #ff9a1f); }
+#board { outline: none; }
+.stage:has(:focus-visible) { border-color: var(--ink); }
 #board.open { cursor: crosshair; touch-action: none; }
 .ink { stroke: var(--ink); stroke-width: 4; }
+.nib { fill: white; stroke: var(--ink); stroke-width: 2; }
 .seen { stroke: var(--ink); stroke-width: 1.5; stroke-dasharray: 3 4; }
 .glow { stroke: #ff7a2f; opacity: 0.09; }
 .afterimage { stroke: var(--lamp); opacity: 0.22; }
@@ -126,7 +129,7 @@ main { display: grid; grid-template-columns: minmax(0, 1fr) 21.5rem; gap: 22px; 
   pointer-events: none;
 }
 
-.closed .hint { max-width: 9.5em; }
+.closed .hint { max-width: 7.5em; }
 .stage:not(.closed) .hint { top: 10%; font-size: clamp(1rem, 2vw, 1.5rem); text-align: center; }
 
 .legend {
@@ -219,10 +222,12 @@ main { display: grid; grid-template-columns: minmax(0, 1fr) 21.5rem; gap: 22px; 
 .tile > svg path { stroke-width: 1.4; vector-effect: non-scaling-stroke; }
 .tile .stars { font-size: 0.58rem; }
 
-/* The workshop */
+/* The dialogs */
 
+dialog h2 { font: 500 1.5rem var(--font-heading); outline: none; }
+dialog.help { width: min(36rem, 100vw - 20px); max-width: none; }
+.help strong { color: var(--lamp); }
 dialog.workshop { width: min(52rem, 100vw - 20px); max-width: none; }
-.workshop h2 { font: 500 1.5rem var(--font-heading); }
 .bench { display: grid; grid-template-columns: repeat(auto-fit, minmax(min(19rem, 100%), 1fr)); gap: 20px; }
 .bench .stage { aspect-ratio: auto; min-height: 11rem; }
 .bench form { display: flex; flex-direction: column; gap: 14px; min-height: 23rem; }
@@ -243,7 +248,8 @@ dialog.workshop { width: min(52rem, 100vw - 20px); max-width: none; }
 /* On a narrow screen, the board goes under the title, where nothing that changes can move it. */
 @media (max-width: 820px) and (min-height: 501px), (max-width: 560px) {
   .app { grid-template-rows: none; align-content: start; padding: 10px 10px 24px; }
-  h1 { gap: 6px; font-size: 1.25rem; }
+  .masthead { flex-wrap: wrap; gap: 0; }
+  h1 { gap: 4px; font-size: min(1.25rem, 4.7vw); }
   main { display: flex; flex-direction: column; gap: 10px; }
   .panel { display: contents; }
   .panel hgroup { order: -1; }
@@ -266,6 +272,6 @@ dialog.workshop { width: min(52rem, 100vw - 20px); max-width: none; }
   .panel h2 { font-size: 1.35rem; }
   .question { font-size: 0.95rem; }
   main, .reading { min-height: 0; }
-  .closed .hint { inset: 8px 10px auto; max-width: 7em; font-size: 0.8rem; }
+  .closed .hint { inset: 8px 10px auto; max-width: 5.5em; font-size: 0.8rem; }
   .sign, .verdict text { font-size: 22px; }
 }

@@ -3,6 +3,7 @@ import widgets/toasts
 import widgets/tooltips
 import ./rules/marks { most_stars }
 import ./rules/tour { levels }
+import ./state/commands
 import ./state/course
 import ./state/saved
 import ./state/game
@@ -13,7 +14,7 @@ import ./views/sketch_panel { SketchPanel }
 import ./views/tour_strip { TourStrip }
 
 view Page() {
-  <div class="app dark">
+  <div class="app dark" on.keydown={commands.press(event)}>
     <Masthead/>
     <main>
       <Board/>

@@ -19,6 +19,7 @@ pub fn Frame.place_under(self, pixel: Vector, box: Vector) -> Vector {
   (pixel - box / 2.0) / min(box.x / @width, box.y / @height)
 }
 
-pub fn Frame.has(self, place: Vector) -> Bool {
-  place.x.abs() <= @width / 2.0 and place.y.abs() <= @height / 2.0
+pub fn Frame.nearest_to(self, place: Vector) -> Vector {
+  (right, bottom) = (@width / 2.0, @height / 2.0)
+  Vector { x: place.x.clamp(-right, right), y: place.y.clamp(-bottom, bottom) }
 }

@@ -11,6 +11,6 @@ test "a pixel finds its place, in a box that's too wide or too tall" {
 test "every journey stays in view" {
   for arrangement in all_arrangements() {
     frame = Frame.around(arrangement.track)
-    expect Machine(arrangement).path().all(dot => frame.has(dot * 1.05))
+    expect Machine(arrangement).path().all(dot => frame.nearest_to(dot * 1.05) == dot * 1.05)
   }
 }

@@ -6,6 +6,7 @@ import ../rules/puzzle { Puzzle }
 import ../rules/round { Edit, Round }
 import ../rules/tour
 import ./saved
+import ./turtle
 import ./address
 import ./pen
 
@@ -23,6 +24,7 @@ pub live drawn_features = features_of(lines_of(@round.sketch))
 pub fn change_sketch(change: Edit) {
   pen.lift()
   @round.apply(change)
+  if change is not :add(_) { turtle.put_away() }
 }
 
 pub type Phase = sketching | rolling | marked
@@ -43,6 +45,7 @@ pub fn start(take puzzle: Puzzle) {
   // Someone who leaves while the wheel is rolling still gets their marks.
   skip_to_end()
   pen.lift()
+  turtle.put_away()
   address.follow(puzzle.arrangement())
   @round = Round(puzzle)
   @step = 0

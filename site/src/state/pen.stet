@@ -3,12 +3,14 @@ import ../rules/stroke { Point, Stroke }
 import ../rules/vector { Vector }
 import ./game
 
-pub type Holder = pointer(id: Int)
+pub type Holder = pointer(id: Int) | keyboard
 
 // Only whoever put the pen down can move it or lift it, so a second finger does no harm.
 pub var held: (Holder, Stroke)? = none
 
 pub fn put_down(holder: Holder, place: Vector) {
+  // A keyboard's stroke stays open between keys, so a pointer has to be able to take over.
+  if holder != :keyboard { let_go(:keyboard) }
   if @held is none and game.round.is_open() { @held = (holder, Stroke(Point.nearest(place))) }
 }
 

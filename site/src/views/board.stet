@@ -5,9 +5,10 @@ import ../rules/frame { Frame }
 import ../rules/vector { Vector }
 import ../state/game
 import ../state/pen
+import ../state/turtle
 import ./machine_picture { Afterimages, Dot, TrackPicture, WheelPicture }
 import ./markers { DrawnFeatures, Verdicts }
-import ./svg_text { path_through }
+import ./svg_text { moved_to, path_through }
 
 live machine = game.round.puzzle.machine
 live frame = Frame.around(@machine.arrangement.track)
@@ -42,8 +43,11 @@ pub view Board() {
       id="board"
       class.open={game.round.is_open()}
       viewBox={@frame.view_box()}
-      role="img"
-      aria-label="Drawing board"
+      role="application"
+      aria-label="Drawing board. The up arrow draws, left and right steer, and R rolls the wheel."
+      tabindex="0"
+      on.keydown={turtle.press(event)}
+      on.blur={pen.let_go(:keyboard)}
       on.pointerdown={press(event)}
       on.pointermove={drag(event)}
       on.pointerup={pen.let_go(:pointer(event.id))}
@@ -59,9 +63,16 @@ pub view Board() {
       if game.phase == :sketching { <DrawnFeatures features={game.drawn_features}/> }
       if game.phase == :marked and game.round.report is some(report) { <Verdicts report={report}/> }
       <Dot machine={@machine} step={game.step}/>
+      if game.phase == :sketching and turtle.shown is some(nib) {
+        <path
+          class="nib"
+          d="M0 -13L8 8L0 3L-8 8Z"
+          transform={moved_to(nib.place, angle: nib.heading)}
+        />
+      }
     </svg>
     if game.round.sketch.is_empty() and pen.held is none {
-      <p class="hint">"Start at the dot, and draw where it will go."</p>
+      <p class="hint">"Draw where the dot will go."</p>
     } else if game.phase != :sketching {
       <ul class="legend">
         <li class="yours">"Your sketch"</li><li class="true">"The real path"</li>

@@ -1,12 +1,14 @@
-// The page's title, and the ways to leave the tour.
+// The page's title, and the buttons that aren't about one round.
 import icons { Icon }
 import ../state/address
 import ../state/course
 import ../state/game
+import ./help { Help }
 import ./workshop { Workshop }
 
 pub view Masthead() {
   var is_building = false
+  var is_reading_help = false
 
   <header class="masthead">
     <h1><img src="/icon.svg" alt=""/>"Where the Dot Goes"</h1>
@@ -19,6 +21,10 @@ pub view Masthead() {
     <button class="ghost" on.click={address.copy_link(game.round.puzzle.arrangement())}>
       <Icon name={icons.link}/><span>"Copy link"</span>
     </button>
+    <button class="ghost" on.click={@is_reading_help = true}>
+      <Icon name={icons.info}/><span>"Help"</span>
+    </button>
   </header>
+  if @is_reading_help { <Help on.close={@is_reading_help = false}/> }
   if @is_building { <Workshop on.close={@is_building = false}/> }
 }

@@ -45,3 +45,13 @@ test "the last level leads to one that was skipped, or else to free play" {
   tab.click("Next")
   expect tab.is_visible(if skipped == 0 { "Free play" } else { "Puzzle 1 of 18" })
 }
+
+test "the help lists the shortcuts, which don't reach the game while it's open" {
+  tab = open_game()
+  draw(tab, [(0, 0), (90, 0)])
+  tab.click("Help")
+  expect tab.has_text(css("dialog"), "Nudge the wheel")
+  tab.press("r")
+  tab.click("Close")
+  expect tab.is_enabled("Roll the wheel")
+}

@@ -1,0 +1,24 @@
+// The keyboard's shortcuts.
+import widgets/shortcuts { Command }
+import ./game
+
+pub type Order = nudge | roll | undo | redo
+
+pub const all: List<Command<Order>> = [
+  Command { id: Order.nudge, label: "Nudge the wheel", keys: "n" },
+  Command { id: Order.roll, label: "Roll the wheel", keys: "r" },
+  Command { id: Order.undo, label: "Undo", keys: "mod+z" },
+  Command { id: Order.redo, label: "Redo", keys: "mod+shift+z" },
+]
+
+var listener = shortcuts.Listener()
+
+pub fn press(event: KeyEvent) {
+  order = @listener.press(event, all) else return
+  match order {
+    :nudge => if game.round.is_open() { game.nudge(0s) }
+    :roll => game.hand_in()
+    :undo => game.change_sketch(:undo)
+    :redo => game.change_sketch(:redo)
+  }
+}

@@ -1,0 +1,64 @@
+import test_tabs { BrowserTab, css, wait }
+import ../page_helpers { draw, is_at, open_game, places_of, point_at }
+import ../rules/helpers { path }
+
+with test_tabs
+
+fn press_often(tab: BrowserTab, name: Str, times: Int) {
+  for _ in 0..times { tab.press_in(css("#board"), name) }
+}
+
+test "a round can be played by keyboard alone" {
+  tab = open_game(address: "/?puzzle=road-3-0")
+  press_often(tab, "up", 80)
+  tab.press("r")
+  tab.press("enter")
+  expect tab.texts(css(".mark b")) == ["100", "100"]
+  expect tab.is_focused(css(".result"))
+}
+
+test "the keys steer, skip ahead and end a stroke" {
+  tab = open_game()
+  press_often(tab, "shift+up", 2)
+  press_often(tab, "up", 5)
+  press_often(tab, "right", 7)
+  press_often(tab, "left", 1)
+  press_often(tab, "up", 5)
+  tab.press("space")
+  expect places_of(tab, ".ink") == path([(-380, -64), (-330, -64), (-330, -14)])
+  expect tab.texts(css(".reading")) == ["Your sketch has no loops and 1 sharp point."]
+}
+
+test "after an undo or a redo, the keys go on from the end of the sketch" {
+  tab = open_game()
+  press_often(tab, "up", 5)
+  tab.press("ctrl+z")
+  press_often(tab, "left", 1)
+  expect tab.count(css(".ink")) == 0 and is_at(tab, ".nib", -400.0, -63.7)
+  tab.press("ctrl+shift+z")
+  press_often(tab, "left", 1)
+  expect tab.count(css(".ink")) == 1 and is_at(tab, ".nib", -350.0, -64.0)
+}
+
+test "a pointer can take over from the keyboard" {
+  tab = open_game()
+  press_often(tab, "up", 5)
+  draw(tab, [(0, 0), (90, 0)])
+  expect tab.count(css(".ink")) == 2
+}
+
+test "rolling in the middle of a stroke keeps it, and then no key or move can disturb the round" {
+  tab = open_game()
+  point_at(tab, 0, 0)
+  tab.pointer_down()
+  point_at(tab, 90, 0)
+  tab.press("r")
+  point_at(tab, 90, 90)
+  tab.pointer_up()
+  for name in ["ctrl+z", "n", "r", "up"] { press_often(tab, name, 1) }
+  wait(6s)
+  tab.press("n")
+  wait(2s)
+  expect places_of(tab, ".ink") == path([(0, 0), (90, 0)])
+  expect is_at(tab, ".dot", 400.0, -63.7)
+}

@@ -1,0 +1,36 @@
+// A dialog that explains the marks and the keys.
+import widgets/dialog
+import widgets/shortcuts
+import ../state/commands
+
+pub view Help(on.close) {
+  <dialog.Dialog class="help" aria-label="How it works" on.close={on.close()}>
+    <h2 tabindex="-1" autofocus>"How it works"</h2>
+    <p>
+      <strong>"Closeness"</strong>
+      " is how much of the real path you covered, times how much of your ink kept to it. "
+      "Anywhere in its glow is close enough. Speed and direction don't count."
+    </p>
+    <p>
+      <strong>"Loops and points"</strong>
+      " gives half the credit for drawing each one, and half for putting it near the right place. "
+      "Extras count against you. As you sketch, a circle shows each loop that's been seen, and a "
+      "diamond each sharp point. A loop has to cross itself, and strokes that meet are joined."
+    </p>
+    <p>
+      <strong>"Stars"</strong>
+      " go to a closeness of 30, then to 50 in both marks, and then to 80 in both."
+    </p>
+    <p>
+      <strong>"To draw by keyboard,"</strong>
+      " tab to the board. " <kbd>"↑"</kbd> " draws ahead, " <kbd>"←"</kbd> " and " <kbd>"→"</kbd>
+      " steer, "
+      <kbd>"Space"</kbd>
+      " ends a stroke, and "
+      <kbd>"Shift ↑"</kbd>
+      " moves without drawing."
+    </p>
+    <shortcuts.Sheet commands={commands.all}/>
+    <footer><button on.click={on.close()}>"Close"</button></footer>
+  </dialog.Dialog>
+}
