@@ -25,3 +25,11 @@ test "the page fits a phone either way up, and the board holds still while it's 
   expect tab.bounding_box(css("#board")) == board
   expect not tab.overflows_horizontally(css("html"))
 }
+
+test "random clicks and keys after a round never break the page" {
+  set_time_limit(120s)
+  tab = open_game()
+  draw(tab, [(0, 0), (90, 0)])
+  roll(tab)
+  tab.run_random_steps(60)
+}
