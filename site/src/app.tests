@@ -33,3 +33,28 @@ test "random clicks and keys after a round never break the page" {
   roll(tab)
   tab.run_random_steps(60)
 }
+
+test "Nudge moves the wheel again, and leaves the sketch alone" {
+  tab = open_game()
+  draw(tab, [(0, 0), (90, 0)])
+  wait(4s)
+  if each(true, false) { tab.click("Nudge") } else { tab.press("n") }
+  wait(800ms)
+  expect not is_at(tab, ".dot", -400.0, -63.7) and tab.count(css(".ink")) == 1
+}
+
+test "a ring and its wheel are drawn to their ratio, and the wheel turns the right way" {
+  tab = open_game(address: "/?puzzle=ring-5-2-4")
+  expect tab.attribute(css(".track:not(.notches)"), "r") == "295"
+  expect tab.attribute(css(".tire"), "r") == "118"
+  draw(tab, [(0, 0), (90, 0)])
+  roll(tab)
+  curve = places_of(tab, ".truth")
+  expect curve.size > 100 and curve.first() == curve.last()
+
+  // A quarter of a lap unrolls 225 degrees of the wheel, and the ring's bend takes back 90.
+  tab.type("Wind the wheel", "900")
+  expect is_at(tab, ".wheel", 177.0, 0.0)
+  expect tab.attribute(css(".wheel"), "transform") is some(text)
+    and text.ends_with("rotate(135.00)")
+}

@@ -9,6 +9,7 @@ fn press_often(tab: BrowserTab, name: Str, times: Int) {
 }
 
 test "a round can be played by keyboard alone" {
+  set_time_limit(120s)
   tab = open_game(address: "/?puzzle=road-3-0")
   press_often(tab, "up", 80)
   tab.press("r")

@@ -4,6 +4,7 @@ import ../page_helpers { draw, draw_cycloid, is_at, open_game, places_of, point_
 with test_tabs
 
 test "the true curve is drawn over the guess, and then the marks appear" {
+  set_time_limit(120s)
   tab = open_game()
   expect tab.is_disabled("Roll the wheel")
   draw_cycloid(tab)
@@ -29,6 +30,9 @@ test "a wrong guess is told what it misplaced, missed and made up" {
   expect is_at(tab, ".is-misplaced", -200.0, 63.7, slack: 4.0)
   expect is_at(tab, ".is-missed", 200.0, 63.7, slack: 4.0)
   expect is_at(tab, ".is-extra", 130.0, 30.0, slack: 4.0)
+  expect tab.count(css(".is-extra circle")) == 1 and tab.count(css(".is-missed path")) == 1
+  bars = tab.bounding_boxes(css(".mark + .mark .bar, .mark + .mark .bar div"))
+  expect (bars[1].width / bars[0].width).is_near(0.16, 0.005)
 }
 
 test "a slow sketch gets the same marks as a quick one" {

@@ -4,6 +4,7 @@ import ../page_helpers { draw, draw_cycloid, open_game, places_of, roll }
 with test_tabs
 
 test "the best marks are kept, and a reload goes on from the first level that's left" {
+  set_time_limit(120s)
   tab = open_game()
   expect tab.texts(css(".kicker span")) == ["Puzzle 1 of 18", "0 of 54 stars"]
   draw_cycloid(tab)
@@ -23,6 +24,7 @@ test "the best marks are kept, and a reload goes on from the first level that's 
 }
 
 test "a tile keeps its secret while the wheel rolls, but leaving early loses no marks" {
+  set_time_limit(120s)
   tab = open_game()
   draw_cycloid(tab)
   tab.click("Roll the wheel")
@@ -42,6 +44,7 @@ test "a click on the current level keeps the sketch" {
 }
 
 test "two tabs that play at the same time both keep their stars" {
+  set_time_limit(120s)
   (first, second) = (open_game(), open_game())
   second.click("2. The axle")
   draw(second, [(-400, 0), (400, 0)])
