@@ -47,7 +47,9 @@ pub view Board() {
       aria-label="Drawing board. The up arrow draws, left and right steer, and R rolls the wheel."
       tabindex="0"
       on.keydown={turtle.press(event)}
-      on.blur={pen.let_go(:keyboard)}
+      on.blur={pen.lift()}
+      // A menu would swallow the release, and leave the pen stuck down.
+      on.contextmenu={if pen.held is not none { event.prevent_default() }}
       on.pointerdown={press(event)}
       on.pointermove={drag(event)}
       on.pointerup={pen.let_go(:pointer(event.id))}

@@ -56,3 +56,13 @@ test "a second finger is ignored, and an interrupted stroke is kept" {
   expect places_of(tab, ".ink") == path([(0, 0), (160, 0)])
   expect tab.is_enabled("Clear")
 }
+
+test "a stroke ends when the board loses the focus, in case its release is never heard" {
+  tab = open_game()
+  point_at(tab, 0, 0)
+  tab.pointer_down()
+  point_at(tab, 90, 0)
+  tab.focus("Help")
+  point_at(tab, 90, 90)
+  expect places_of(tab, ".ink") == path([(0, 0), (90, 0)]) and tab.is_enabled("Clear")
+}
