@@ -226,6 +226,7 @@ main { display: grid; grid-template-columns: minmax(0, 1fr) 21.5rem; gap: 22px; 
 
 dialog h2 { font: 500 1.5rem var(--font-heading); outline: none; }
 dialog.help { width: min(36rem, 100vw - 20px); max-width: none; }
+.help p { color: var(--foreground); }
 .help strong { color: var(--lamp); }
 dialog.workshop { width: min(52rem, 100vw - 20px); max-width: none; }
 .bench { display: grid; grid-template-columns: repeat(auto-fit, minmax(min(19rem, 100%), 1fr)); gap: 20px; }

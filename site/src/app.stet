@@ -5,8 +5,8 @@ import ./rules/marks { most_stars }
 import ./rules/tour { levels }
 import ./state/commands
 import ./state/course
-import ./state/saved
 import ./state/game
+import ./state/saved
 import ./views/board { Board }
 import ./views/masthead { Masthead }
 import ./views/result_panel { ResultPanel }

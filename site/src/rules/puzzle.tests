@@ -1,5 +1,5 @@
-import ./helpers { all_arrangements, ring, road }
 import ./arrangement { Ratio }
+import ./helpers { all_arrangements, ring, road }
 
 test "loops that are too small to draw are discarded, even those too small to see" {
   expect Puzzle(road(2, 5)) fails Flaw.small_loops

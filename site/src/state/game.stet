@@ -5,10 +5,10 @@ import ../rules/marks { lines_of }
 import ../rules/puzzle { Puzzle }
 import ../rules/round { Edit, Round }
 import ../rules/tour
-import ./saved
-import ./turtle
 import ./address
 import ./pen
+import ./saved
+import ./turtle
 
 pub var round = Round(opening_puzzle())
 
@@ -64,7 +64,7 @@ pub fn hand_in() {
   roll_to_end()
 }
 
-// Stops the wheel, and puts it at a step of the journey. That would be peeking before the hand-in.
+// Stops the wheel at any step of the journey, but only once the sketch has been handed in.
 pub fn wind_to(wanted: Int) {
   if @round.is_open() { return }
   roll_to_end.stop()

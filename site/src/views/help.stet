@@ -9,7 +9,7 @@ pub view Help(on.close) {
     <p>
       <strong>"Closeness"</strong>
       " is how much of the real path you covered, times how much of your ink kept to it. "
-      "Anywhere in its glow is close enough. Speed and direction don't count."
+      "Anywhere in its glow is close enough. Speed never counts."
     </p>
     <p>
       <strong>"Loops and points"</strong>
@@ -18,8 +18,8 @@ pub view Help(on.close) {
       "diamond each sharp point. A loop has to cross itself, and strokes that meet are joined."
     </p>
     <p>
-      <strong>"Stars"</strong>
-      " go to a closeness of 30, then to 50 in both marks, and then to 80 in both."
+      <strong>"One star"</strong>
+      " takes a closeness of 30. Two take 50 in both marks, and three take 80 in both."
     </p>
     <p>
       <strong>"To draw by keyboard,"</strong>
