@@ -78,6 +78,7 @@ proof fn parallels_agree(ux: Int, uy: Int, vx: Int, vy: Int, wx: Int, wy: Int) {
 
   claim (ux * vy == uy * vx) == (ux * wy == uy * wx)
 
+  // Each cross product is a multiple of the other, so they are zero together.
   prove vx * (ux * wy - uy * wx) == wx * (ux * vy - uy * vx)
   prove vy * (ux * wy - uy * wx) == wy * (ux * vy - uy * vx)
 }
