@@ -36,6 +36,14 @@ test "a loop is measured, and its corners aren't sharp points" {
   expect found.middle.distance_to(Vector { x: 30.0, y: 30.0 }) < 2.0
 }
 
+test "a loop is found where its two passes run along the same row as they cross" {
+  (joins, leaves, down) = (each(-40, -20), each(20, 40), each(1, -1))
+  first_pass = [(-100, -12), (-30, 0), (30, 0), (100, 12)]
+  second_pass = [(-100, 12), (joins, 0), (leaves, 0), (100, -12)]
+  corners = first_pass[..] + [(100, 90), (-100, 90)] + second_pass
+  expect counts([path(corners.map(((x, y)) => (x, down * y)))]).0 == 1
+}
+
 test "a sharp point whose sides just cross is still a sharp point" {
   expect counts([path([(0, 0), (53, 100), (47, 100), (100, 0)])]) == (0, 1)
 }

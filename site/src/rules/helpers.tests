@@ -1,4 +1,5 @@
 import ./arrangement { Arrangement, CircleSize, Ratio, Reach, Track, Turns }
+import ./puzzle { Puzzle }
 import ./stroke { Point, Stroke }
 import ./vector { Vector }
 
@@ -25,6 +26,15 @@ pub fn all_arrangements() -> List<Arrangement> {
   tracks.flat_map(track => List.filled_by(9, reach => Arrangement { track, reach }))
 }
 
+pub fn puzzles_with_reach(reach: Reach) -> List<Puzzle> {
+  var puzzles = List<Puzzle>()
+  for arrangement in all_arrangements().filter(it => it.reach == reach) {
+    puzzles.push(Puzzle(arrangement) catch _ { continue })
+  }
+
+  puzzles
+}
+
 pub fn road(turns: Turns, reach: Reach) -> Arrangement {
   Arrangement { track: :road(turns), reach }
 }
@@ -37,4 +47,22 @@ pub fn stroke_along(places: [Vector]) -> Stroke {
   var stroke = Stroke(Point.nearest(places[0]))
   for place in places { stroke = stroke.extended_to(Point.nearest(place)) }
   stroke
+}
+
+// Where a device sees a pen that follows a route at a steady speed, even through its sharp points.
+// It's seen at both ends, after `first` units, and every `stride` units from there on.
+pub fn seen_along(route: [Vector], stride: F64, first: F64) -> List<Vector> {
+  var places: List<Vector> = [route[0]]
+  var due = first
+  for i in 1..route.size {
+    length = route[i - 1].distance_to(route[i])
+    while due < length {
+      places.push(route[i - 1] + (route[i] - route[i - 1]) * (due / length))
+      due += stride
+    }
+
+    due -= length
+  }
+
+  places + [route[route.size - 1]]
 }

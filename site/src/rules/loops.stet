@@ -8,6 +8,10 @@ const narrowest_width = 11.0
 // This bounds the work on a long scribble. No stretch of a puzzle's curve is cut short by it.
 const most_beads = 600
 
+// A slow pen follows the grid of whole units, so at a shallow crossing both passes can run along
+// the very same row, where no link crosses another. Moving the later pass this little parts them.
+const hair = Vector { x: 0.001, y: 0.000618 }
+
 // A loop has `size` beads, from `start` on.
 pub data Loop { start: Int, size: Int, middle: Vector, width: F64, is_clockwise: Bool }
 
@@ -73,7 +77,7 @@ fn has_room(stretch: Loop) -> Bool {
 // Whether the links that leave two beads cross each other.
 fn crosses(line: Line, first: Int, second: Int) -> Bool {
   (a, b) = (line.bead(first), line.bead(first + 1))
-  (c, d) = (line.bead(second), line.bead(second + 1))
+  (c, d) = (line.bead(second) + hair, line.bead(second + 1) + hair)
   turns_right(a, b, c) != turns_right(a, b, d) and turns_right(c, d, a) != turns_right(c, d, b)
 }
 
