@@ -15,6 +15,25 @@ pub fn compare(truth: [Vector], drawn: [Vector]) -> List<Call> {
   claim result.count(call => call.verdict != :missed) == drawn.size
   claim result.size == max(truth.size, drawn.size)
 
+  // Nothing is found unless something was drawn within 70 of it.
+  claim every call in result {
+    if call.verdict == :found {
+      any place in drawn { place.distance_to(call.place) <= 70.0 }
+    }
+  }
+
+  // And one that was drawn that near is never wasted: it can only have gone to a neighbor instead.
+  claim every place in truth {
+    every other in drawn {
+      if other.distance_to(place) <= 70.0 {
+        any call in result {
+          call.verdict == :found
+            and (identical(call.place, place) or other.distance_to(call.place) <= 70.0)
+        }
+      }
+    }
+  }
+
   pairing = pair_up(truth, drawn)
   pairing.pairs.map(call_on)
     + pairing.missed.map(place => Call { verdict: :missed, place })
@@ -36,6 +55,15 @@ table halves_earned(verdict: Verdict) -> Int {
 
 pub fn shape_mark(calls: [Call]) -> Percent {
   claim (result == 100) == calls.all(call => call.verdict == :found)
+
+  // Each verdict has an equal share, of which a misplaced feature earns half.
+  spec found = calls.count(call => call.verdict == :found)
+  spec misplaced = calls.count(call => call.verdict == :misplaced)
+  claim if calls.any(call => call.verdict != :extra) {
+    result == (100 * found + 50 * misplaced) / calls.size
+  } else {
+    result == max(100 - 50 * calls.size, 0)
+  }
 
   // A smooth curve has nothing to find, so there each extra costs half of the mark.
   if calls.all(call => call.verdict == :extra) { return max(100 - 50 * calls.size, 0) }
