@@ -25,6 +25,18 @@ pub fn lines_of(sketch: [Stroke]) -> List<Line> {
 pub fn report_on(sketch: [Stroke], puzzle: Puzzle) -> Report {
   claim never uses Clock
 
+  // The sketch is compared with this puzzle's curve, and each kind of feature with its own kind.
+  spec seen = features_of(lines_of(sketch))
+  claim result.closeness == closeness_of(lines_of(sketch), puzzle.line)
+  claim identical(
+    result.loops,
+    compare(puzzle.features.loops.map(it => it.middle), seen.loops.map(it => it.middle)),
+  )
+  claim puzzle.arrangement().is_shuttle()
+    or identical(result.sharp_points, compare(puzzle.features.sharp_points, seen.sharp_points))
+  claim result.sharp_points.count(call => call.verdict != :extra)
+    == puzzle.arrangement().sharp_point_count()
+
   lines = lines_of(sketch)
   drawn = features_of(lines)
   truth = puzzle.features
@@ -54,11 +66,18 @@ fn with_loose_ends(sharp_points: [Vector], lines: [Line]) -> List<Vector> {
 }
 
 pub fn Report.marks(self) -> Marks {
+  claim result.closeness == @closeness.mark() and result.shape == shape_mark(@loops + @sharp_points)
+
   Marks { closeness: @closeness.mark(), shape: shape_mark(@loops + @sharp_points) }
 }
 
 // A vague likeness earns one star, but more than that takes both marks.
 pub fn Marks.stars(self) -> Stars {
+  // These are the figures that Help gives.
+  claim (result >= 1) == (@closeness >= 30)
+  claim (result >= 2) == (@closeness >= 50 and @shape >= 50)
+  claim (result == 3) == (@closeness >= 80 and @shape >= 80)
+
   weaker = min(@closeness, @shape)
   if weaker >= 80 { 3 } else if weaker >= 50 { 2 } else if @closeness >= 30 { 1 } else { 0 }
 }

@@ -30,9 +30,14 @@ pub type Puzzle {
   claim @features.sharp_points.size == @machine.arrangement.sharp_point_count()
   claim @path.size == @machine.arrangement.track.last_step() + 1
 
+  // The curve that's shown is the dot's own path, and it's the one that a sketch is marked against.
+  claim identical(@path, @machine.path())
+  claim identical(@line.beads, beads_along(@path))
+  claim @line.is_closed == @machine.arrangement.track.is_closed()
+  claim identical(@features, features_of([@line]))
+
 pub fn Puzzle.new(arrangement: Arrangement) -> Puzzle fails Flaw {
   claim if succeeds { result.machine.arrangement == arrangement }
-  claim if succeeds { identical(result.path, result.machine.path()) }
 
   machine = Machine(arrangement)
   path = machine.path()
@@ -66,6 +71,18 @@ fn flaw_in(arrangement: Arrangement, line: Line, seen: Features) -> Flaw? {
 
 // The path up to a step, with as many of its places as it takes to look smooth.
 pub fn Puzzle.trail_to(self, step: Int) -> List<Vector> {
+  require 0 <= step < @path.size
+
+  claim identical(result[0], @machine.pose_at(0).dot)
+  claim identical(result[result.size - 1], @machine.pose_at(step).dot)
+
+  // Its places are evenly spread along the path, and none is from later than the step.
+  spec steps_apart = @path.size / 720
+  claim (result.size - 2) * steps_apart < step <= (result.size - 1) * steps_apart
+  claim every i in 0..result.size - 1 {
+    identical(result[i], @machine.pose_at(i * steps_apart).dot)
+  }
+
   stride = @path.size / 720
   List.filled_by(step.ceil_div(stride), i => @path[i * stride]) + [@path[step]]
 }
