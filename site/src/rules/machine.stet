@@ -1,7 +1,9 @@
 // A machine is an arrangement that has been laid out on the board, so that it can be rolled.
 import math { tau }
-import ./arrangement { Arrangement, HillCount, Mesh, Ratio, rim, teeth }
+import ./arrangement { Arrangement, HillCount, Mesh, Ratio, Turns, rim, teeth }
 import ./vector { Vector, clock_hand }
+
+part proofs/slipping
 
 // An open track's journey begins this far left of the middle, and ends this far right of it.
 pub const half_journey = 400.0
@@ -11,11 +13,22 @@ const room_radius = 295.0
 
 // Hills are arcs of circles, which meet where the slope is this many radians.
 const steepest_slope = 0.72
+const steepest_sine = steepest_slope.sin()
 
 pub type Machine {
   pub readonly arrangement: Arrangement,
   pub readonly wheel_radius: F64,
   pub readonly track_radius: F64 = 0.0,
+}
+  claim 10.0 <= @wheel_radius <= 300.0 and 0.0 <= @track_radius <= 2400.0
+
+  // A round track's teeth are as long as the wheel's, apart from rounding.
+  claim if @arrangement.track.ratio() is some(ratio) {
+    (tau * @track_radius / F64(teeth(ratio.track)) - @tooth_length()).abs() <= 1e-12
+  }
+
+spec fn Machine.tooth_length(self) -> F64 {
+  tau * @wheel_radius / F64(@arrangement.track.wheel_teeth())
 }
 
 // A place on the track, and how far the track has tilted clockwise there.
@@ -38,11 +51,16 @@ pub fn Machine.new(arrangement: Arrangement) -> Machine {
   }
 }
 
-fn on_open_track(arrangement: Arrangement, length: F64, turns: Int) -> Machine {
+fn on_open_track(arrangement: Arrangement, length: F64, turns: Turns) -> Machine {
+  proved require not arrangement.track.is_closed() and 800.0 <= length <= 900.0
+
   Machine { arrangement, wheel_radius: length / (tau * F64(turns)) }
 }
 
 fn on_closed_track(arrangement: Arrangement, ratio: Ratio, hub_orbit: Int, sweep: F64) -> Machine {
+  proved require arrangement.track.ratio() == ratio
+  proved require 1 <= hub_orbit <= ratio.track + ratio.wheel and 1.0 <= sweep <= 2.0
+
   scale = room_radius / (F64(hub_orbit) + sweep * F64(ratio.wheel))
   Machine {
     arrangement,
@@ -51,19 +69,21 @@ fn on_closed_track(arrangement: Arrangement, ratio: Ratio, hub_orbit: Int, sweep
   }
 }
 
-fn hill_radius(count: HillCount) -> F64 { half_journey / (2.0 * F64(count) * steepest_slope.sin()) }
+fn hill_radius(count: HillCount) -> F64 { half_journey / (2.0 * F64(count) * steepest_sine) }
 
 fn hill_length(count: HillCount) -> F64 { 4.0 * steepest_slope * hill_radius(count) }
 
 // The journey begins at the bottom of a valley, and `distance` is measured along the ground.
 fn spot_on_hills(count: HillCount, distance: F64) -> Spot {
+  claim if 0.0 <= distance <= 8000.0 { result.tilt.abs() <= 1000.0 }
+
   radius = hill_radius(count)
   arc = (2.0 * distance / hill_length(count)).round()
   angle = distance / radius - 2.0 * steepest_slope * arc
 
   // The even arcs are valleys, and the odd ones are the same shape upside down.
   down = if arc.floor_mod(2.0) == 0.0 { 1.0 } else { -1.0 }
-  x = radius * (2.0 * arc * steepest_slope.sin() + angle.sin()) - half_journey
+  x = radius * (2.0 * arc * steepest_sine + angle.sin()) - half_journey
   y = radius * down * (angle.cos() - steepest_slope.cos())
   Spot { place: Vector { x, y }, tilt: -down * angle }
 }
@@ -125,6 +145,7 @@ pub proof fn returns_to_its_start(machine: Machine) {
 }
 
 // Nothing slips: each step moves on by one tooth of the track, and by one tooth of the wheel.
+// proofs/slipping.stet shows that the wheel is placed and turned by those teeth's true length.
 pub proof fn never_skips_a_tooth(arrangement: Arrangement, step: Int) {
   spec track = arrangement.track
 

@@ -1,3 +1,5 @@
+import ./helpers { all_arrangements }
+
 fn is_at(place: Vector, x: F64, y: F64) -> Bool { place.distance_to(Vector { x, y }) < 1e-6 }
 
 test "a dot on a tire draws the textbook's cycloid" {
@@ -49,4 +51,30 @@ test "a wheel crosses the hills without sinking into them" {
   for step in 0..hubs.size by 10 {
     expect ground.all(place => place.distance_to(hubs[step]) > machine.wheel_radius - 1e-6)
   }
+}
+
+// This takes over where the proofs stop, at the sines and cosines. It measures on the board, and
+// includes the steps where a count of teeth wraps around, or a valley meets a hill.
+test "on every track, each step covers as much ground as it unrolls rim" {
+  set_time_limit(120s)
+  for arrangement in all_arrangements().filter(it => it.reach == rim) {
+    machine = Machine(arrangement)
+    var before = machine.pose_at(0)
+    for step in 1..=arrangement.track.last_step() {
+      now = machine.pose_at(step)
+
+      // The dot is fixed to the wheel, so the contact's angle from it shows how much has unrolled.
+      turn =
+        (angle_to_contact(now) - angle_to_contact(before) + tau / 2.0).floor_mod(tau) - tau / 2.0
+      covered = before.contact.distance_to(now.contact)
+      expect covered > 0.01 and covered.is_near(turn.abs() * machine.wheel_radius, 1e-4)
+      expect now.dot.distance_to(now.hub).is_near(machine.wheel_radius, 1e-6)
+      before = now
+    }
+  }
+}
+
+fn angle_to_contact(pose: Pose) -> F64 {
+  (arm, spoke) = (pose.dot - pose.hub, pose.contact - pose.hub)
+  arm.cross(spoke).atan2(arm.dot(spoke))
 }
