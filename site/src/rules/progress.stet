@@ -15,8 +15,21 @@ pub fn Progress.record(edit self, title: Str, marks: Marks) {
     @best.get(played) is some(now) and now.stars() >= earlier.stars()
   }
 
+  // The best go is the one with the most stars, and then the highest total. A tie keeps the first.
+  claim @best.get(title) == match old @best.get(title) {
+    some(earlier) if not beats(marks, earlier) => earlier
+    else => marks
+  }
+
+  claim every other: Text { other == title or @best.get(other) == old @best.get(other) }
+
   if @best.get(title) is some(best) and rank(best) >= rank(marks) { return }
   @best[title] = marks
+}
+
+spec fn beats(new: Marks, earlier: Marks) -> Bool {
+  if new.stars() != earlier.stars() { return new.stars() > earlier.stars() }
+  new.closeness + new.shape > earlier.closeness + earlier.shape
 }
 
 fn rank(marks: Marks) -> (Int, Int) { (marks.stars(), marks.closeness + marks.shape) }

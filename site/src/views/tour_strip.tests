@@ -23,6 +23,28 @@ test "the best marks are kept, and a reload goes on from the first level that's 
   expect places_of(tab, ".tile:nth-child(2) > svg path").all(place => place.y == 0.0)
 }
 
+test "the browser keeps both marks of a level's best go, and nothing from free play" {
+  set_time_limit(120s)
+  tab = open_game()
+  tab.click("2. The axle")
+
+  // Each of these earns two stars, so only their marks can tell them apart.
+  for (end, drawn, kept) in [(0, 54, 54), (120, 69, 69), (40, 59, 69)] {
+    draw(tab, [(-400, 0), (end, 0)])
+    roll(tab)
+    expect tab.texts(css(".mark b")) == ["{drawn}", "100"]
+    expect tab.stored(:local, "progress")
+      == `{"best":{"The axle":{"closeness":` + "{kept}" + `,"shape":100}}}`
+    tab.click("Try again")
+  }
+
+  before = tab.stored(:local, "progress")
+  tab.visit("/?puzzle=road-2-0")
+  draw(tab, [(-400, 0), (400, 0)])
+  roll(tab)
+  expect tab.texts(css(".mark b")) == ["100", "100"] and tab.stored(:local, "progress") == before
+}
+
 test "a tile keeps its secret while the wheel rolls, but leaving early loses no marks" {
   set_time_limit(120s)
   tab = open_game()
