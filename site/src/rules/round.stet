@@ -23,6 +23,11 @@ pub fn Round.apply(edit self, change: Edit) {
   // Nobody can touch up a sketch after seeing the answer.
   claim if not old @is_open() { identical(self, old self) }
 
+  // Until then, a stroke goes on the board just as it was drawn.
+  claim identical(@puzzle, old @puzzle) and @is_open() == old @is_open()
+  claim if @is_open() and change is :add(stroke) { @sketch == old @sketch + [stroke] }
+  claim if @is_open() and change is :clear { @sketch.is_empty() }
+
   if not @is_open() { return }
   match change {
     :add(stroke) => @history.change(edit @sketch, it => it.push(stroke))
@@ -33,7 +38,7 @@ pub fn Round.apply(edit self, change: Edit) {
 }
 
 pub fn Round.hand_in(edit self) {
-  claim identical(@sketch, old @sketch)
+  claim identical(@sketch, old @sketch) and identical(@puzzle, old @puzzle)
   claim if not @sketch.is_empty() { not @is_open() }
 
   if not @sketch.is_empty() { @report = report_on(@sketch, @puzzle) }

@@ -1,4 +1,3 @@
-import ./arrangement { Arrangement, Ratio }
 import ./helpers { path, puzzles_with_reach }
 import ./vector { clock_hand }
 

@@ -37,6 +37,12 @@ pub fn Stroke.places(self) -> List<Vector> { (@bends + [@tip]).map(point => poin
 pub fn Stroke.extended_to(take self, point: Point) -> Stroke {
   claim result.tip == point
 
+  // No bend is ever lost. The old tip is only left out if the line still goes through it.
+  claim result.bends == old @bends + [old @tip]
+    or (result.bends == old @bends
+      and (point == old @tip
+        or (old @bends.last() is some(last) and (old @tip).is_between(last, point))))
+
   if point == @tip { return self }
   goes_straight_on = @bends.last() is some(bend) and @tip.is_between(bend, point)
   Stroke { bends: if goes_straight_on { @bends } else { @bends + [@tip] }, tip: point }

@@ -18,6 +18,9 @@ pub var traced_step = 0
 
 live track = @round.puzzle.arrangement().track
 
+// Until the sketch is handed in, no more of the answer shows than the nudge does.
+tested claim if @round.is_open() { @step <= @traced_step <= @track.nudge_step() }
+
 // What the game sees in the sketch, which the player is shown before handing it in.
 pub live drawn_features = features_of(lines_of(@round.sketch))
 
