@@ -24,14 +24,11 @@ pub proof fn the_rim_unrolls_by_its_teeth(machine: Machine, step: Int) {
   if track.ratio() is some(ratio) {
     arc_is_in_teeth(machine.track_radius, mesh.track_tooth, teeth(ratio.track))
   } else {
-    arc_is_in_teeth(machine.wheel_radius, step, track.wheel_teeth())
     prove 0.0 <= machine.wheel_radius * angle_of(step, track.wheel_teeth()) <= 8000.0
   }
 
   spec angle = angle_of(mesh.wheel_tooth, track.wheel_teeth())
-  prove tilt.abs() <= 1000.0
   tilt_cancels(tilt, angle, machine.wheel_radius, F64(mesh.wheel_tooth) * machine.tooth_length())
-  prove identical(spin, if track is :peg(_) { tilt + -1.0 * angle } else { tilt + 1.0 * angle })
 }
 
 pub proof fn a_round_track_is_covered_by_its_teeth(machine: Machine, step: Int, ratio: Ratio) {
@@ -49,7 +46,6 @@ pub proof fn a_round_track_is_covered_by_its_teeth(machine: Machine, step: Int, 
   claim spans(machine, (if track is :ring(_) { -tilt } else { tilt }) * radius, tooth)
 
   spec angle = angle_of(tooth, teeth(ratio.track))
-  arc_is_in_teeth(radius, tooth, teeth(ratio.track))
   equal_teeth_add_up(
     tooth,
     tau * radius / F64(teeth(ratio.track)),
@@ -70,8 +66,6 @@ pub proof fn an_open_track_is_covered_by_its_teeth(machine: Machine, step: Int) 
   spec distance = machine.wheel_radius * angle_of(step, track.wheel_teeth())
   claim identical(contact, machine.ground_at(distance).place) and spans(machine, distance, step)
   claim if track is :road(_) { spans(machine, contact.x + half_journey, step) }
-
-  arc_is_in_teeth(machine.wheel_radius, step, track.wheel_teeth())
 }
 
 proof fn arc_is_in_teeth(radius: F64, tooth: Int, all_teeth: Int) {
