@@ -35,9 +35,32 @@ pub fn compare(truth: [Vector], drawn: [Vector]) -> List<Call> {
   }
 
   pairing = pair_up(truth, drawn)
-  pairing.pairs.map(call_on)
-    + pairing.missed.map(place => Call { verdict: :missed, place })
-    + pairing.extra.map(place => Call { verdict: :extra, place })
+  paired = pairing.pairs.map(call_on)
+  missed = pairing.missed.map(place => Call { verdict: :missed, place })
+  extra = pairing.extra.map(place => Call { verdict: :extra, place })
+
+  // Counting each part by itself saves the prover a long search.
+  prove paired.count(call => call.verdict != :extra) == paired.size
+    and missed.count(call => call.verdict != :extra) == missed.size
+    and extra.count(call => call.verdict != :extra) == 0
+    and paired.size + missed.size == truth.size
+  prove paired.count(call => call.verdict != :missed) == paired.size
+    and missed.count(call => call.verdict != :missed) == 0
+    and extra.count(call => call.verdict != :missed) == extra.size
+    and paired.size + extra.size == drawn.size
+
+  calls = paired + missed + extra
+
+  // Each pair's verdict is at that pair's own position.
+  prove every pair in pairing.pairs {
+    any call in calls { identical(call, call_on(pair)) }
+  } by {
+    if pairing.pairs.find_where(it => identical(it, pair)) is some(i) {
+      prove identical(calls[i], call_on(pair))
+    }
+  }
+
+  calls
 }
 
 fn call_on(pair: Pair) -> Call {
