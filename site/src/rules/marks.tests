@@ -18,6 +18,13 @@ test "closeness falls with the gap, and with what's left undrawn" {
   expect half.closeness == Closeness { coverage: 54, accuracy: 100 }
 }
 
+test "ink counts for closeness even where two strokes run past each other" {
+  // The first stroke's last 25 beads go straight up, and earn just 9.5. So 227 beads earn 211.5.
+  strokes = [path([(-400, 0), (0, 0), (0, -100)]), path([(0, 0), (400, 0)])]
+  report = report_on(strokes.map(stroke_along), Puzzle(road(2, 0)))
+  expect report.closeness == Closeness { coverage: 100, accuracy: 93 }
+}
+
 test "shading in the whole board earns no star" {
   scribble = List.filled_by(60, i => (15 * i - 450, if i % 2 == 0 { -200 } else { 200 }))
   report = report_on([stroke_along(path(scribble))], Puzzle(road(2, 4)))
