@@ -2,7 +2,7 @@
 import json { Json }
 import ./closeness { Closeness, Percent, closeness_of }
 import ./features { features_of }
-import ./line { Line, lines_from }
+import ./line { Line, beads_along, lines_from }
 import ./puzzle { Puzzle }
 import ./shape { Call, compare, shape_mark }
 import ./stroke { Stroke }
@@ -25,9 +25,12 @@ pub fn lines_of(sketch: [Stroke]) -> List<Line> {
 pub fn report_on(sketch: [Stroke], puzzle: Puzzle) -> Report {
   claim never uses Clock
 
-  // The sketch is compared with this puzzle's curve, and each kind of feature with its own kind.
+  // All of the ink is compared with this puzzle's curve, just where it was drawn.
+  spec ink = sketch.map(stroke => Line { beads: beads_along(stroke.places()) })
+  claim result.closeness == closeness_of(ink, puzzle.line)
+
+  // Each kind of feature is compared with its own kind.
   spec seen = features_of(lines_of(sketch))
-  claim result.closeness == closeness_of(lines_of(sketch), puzzle.line)
   claim identical(
     result.loops,
     compare(puzzle.features.loops.map(it => it.middle), seen.loops.map(it => it.middle)),
