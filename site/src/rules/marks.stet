@@ -22,12 +22,13 @@ pub fn lines_of(sketch: [Stroke]) -> List<Line> {
   lines_from(sketch.map(stroke => stroke.places()))
 }
 
+fn unjoined(stroke: Stroke) -> Line { Line { beads: beads_along(stroke.places()) } }
+
 pub fn report_on(sketch: [Stroke], puzzle: Puzzle) -> Report {
   claim never uses Clock
 
   // All of the ink is compared with this puzzle's curve, just where it was drawn.
-  spec ink = sketch.map(stroke => Line { beads: beads_along(stroke.places()) })
-  claim result.closeness == closeness_of(ink, puzzle.line)
+  claim result.closeness == closeness_of(sketch.map(unjoined), puzzle.line)
 
   // Each kind of feature is compared with its own kind.
   spec seen = features_of(lines_of(sketch))
@@ -50,7 +51,7 @@ pub fn report_on(sketch: [Stroke], puzzle: Puzzle) -> Report {
   }
 
   Report {
-    closeness: closeness_of(lines, puzzle.line),
+    closeness: closeness_of(sketch.map(unjoined), puzzle.line),
     loops: compare(truth.loops.map(it => it.middle), drawn.loops.map(it => it.middle)),
     sharp_points: compare(truth.sharp_points, tips),
   }
