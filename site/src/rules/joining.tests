@@ -1,8 +1,10 @@
 // The page says to use as many strokes as you like. These tests lift the pen, and put it down
 // again.
-import ./helpers { road, seen_along, stroke_along }
+import random
+import ./helpers { puzzles_with_reach, road, seen_along, stroke_along }
 import ./marks { Marks, report_on }
 import ./puzzle { Puzzle }
+import ./tour { levels }
 import ./vector { Vector }
 
 const full_marks = Marks { closeness: 100, shape: 100 }
@@ -22,4 +24,43 @@ test "a train wheel's loops can be traced in strokes that are 100 long" {
   route = seen_along(puzzle.path, 1.0, 0.5)
   strokes = cut_at(route, List.filled_by(route.size / 100, i => 100 * (i + 1)))
   expect marks_for(puzzle, strokes) == full_marks
+}
+
+// Cuts a route at random, and shuffles the pieces. About half of them are turned around.
+fn jumbled(route: [Vector], cut_count: Int, seed: Int) -> List<List<Vector>> {
+  var rng = random.new(seed)
+  var cuts = List<Int>()
+  for _ in 0..cut_count { cuts.push(rng.below(route.size)) }
+  var pieces = cut_at(route, cuts)
+  rng.shuffle(edit pieces)
+  for edit piece in pieces {
+    if rng.chance(0.5) { piece.reverse() }
+  }
+
+  pieces
+}
+
+test "an exact trace of any puzzle keeps its marks in many strokes, in any order and direction" {
+  set_time_limit(120s)
+  for seed, puzzle in puzzles_with_reach(each(0..=8)) {
+    for cut_count in [3, 12] {
+      case = (puzzle.arrangement(), cut_count)
+      expect (case, marks_for(puzzle, jumbled(puzzle.path, cut_count, seed))) == (case, full_marks)
+    }
+  }
+}
+
+// There, four ends meet in one place, or two lead away side by side.
+test "the pen can be lifted at each of a level's crossings and sharp points" {
+  set_time_limit(120s)
+  for level in levels {
+    puzzle = level.puzzle()
+    (beads, features) = (puzzle.line.beads, puzzle.features)
+    cuts = features.loops.flat_map(found => [found.start, (found.start + found.size) % beads.size])
+      + features.sharp_points.filter_map(tip => beads.find(tip))
+    pieces = cut_at(beads, cuts)
+    for strokes in [copy pieces, pieces.reversed(), pieces.sorted_by(piece => piece.size)] {
+      expect (level.title, marks_for(puzzle, strokes)) == (level.title, full_marks)
+    }
+  }
 }
