@@ -11,6 +11,9 @@ const widest_seam = 30
 // A line with fewer beads than this is a single loop or a slip, and not a whole closed curve.
 const shortest_circuit = 40
 
+// Where several ends meet, doubling back counts as this much more distance than going straight on.
+const doubling_back = 8.0
+
 pub data Line { beads: List<Vector>, is_closed: Bool = false }
 
 // How to join one run of beads to the next: how many to trim from each, and how poor a fit that is.
@@ -48,34 +51,69 @@ fn next_bead(last: Vector, from: Vector, to: Vector) -> Vector {
 
 // Joins paths whose ends meet, whichever way and in whatever order they were drawn.
 pub fn lines_from(paths: [List<Vector>]) -> List<Line> {
+  // Each path is listed twice in a row, as the run of beads that leads in from each of its ends.
   var runs = List<List<Vector>>()
   for path in paths {
-    var run = beads_along(path)
-
-    // Each end of the new run gets one chance to meet an earlier run.
-    for _ in 0..2 {
-      extend_by_nearest(edit run, edit runs)
-      run.reverse()
-    }
-
-    runs.push(run)
+    run = beads_along(path) + [path.last() else continue]
+    runs.extend([run, run.reversed()])
   }
 
-  runs.map(run => closed_if_ends_meet(run))
+  partners = partners_among(runs)
+  var lines = List<Line>()
+  var far_ends = Set<Int>()
+  for start, first in runs {
+    if partners.has(start) or far_ends.has(start) { continue }
+    var run = copy first
+    var end = other_end(start)
+    while partners.get(end) is some((next, seam)) {
+      run = run[..run.size - seam.from_first] + runs[next][seam.from_second..]
+      end = other_end(next)
+    }
+
+    far_ends.add(end)
+    lines.push(closed_if_ends_meet(run))
+  }
+
+  lines
 }
 
-fn extend_by_nearest(edit run: List<Vector>, edit others: List<List<Vector>>) {
-  var choices = List<(Int, List<Vector>, Seam)>()
-  for index, other in others {
-    for next in [copy other, other.reversed()] {
-      if best_seam(run, next) is some(seam) { choices.push((index, next, seam)) }
+fn other_end(end: Int) -> Int { end ^ 1 }
+
+// Gives each end at most one partner. The best fits of the whole sketch are made first, so that an
+// end isn't taken by a stroke that merely passes by.
+fn partners_among(runs: [List<Vector>]) -> Map<Int, (Int, Seam)> {
+  var choices = List<(Int, Int, Seam)>()
+  for a in 0..runs.size {
+    for b in a + 1..runs.size {
+      if best_seam(runs[other_end(a)], runs[b]) is some(seam) { choices.push((a, b, seam)) }
     }
   }
 
-  (index, next, seam) = choices.min_by(choice => choice.2.cost) else return
-  run.truncate(run.size - seam.from_first)
-  run = beads_along(run + next[seam.from_second..])
-  _ = others.remove(index)
+  choices.sort_by(((a, b, seam)) => seam.cost + awkwardness(runs[a], runs[b]))
+
+  // A line isn't joined to itself here, so each free end has another at the far end of its line.
+  var far = List.filled_by(runs.size, end => other_end(end))
+  var partners = Map<Int, (Int, Seam)>()
+  for (a, b, seam) in choices {
+    if partners.has(a) or partners.has(b) or far[a] == b { continue }
+    partners[a] = (b, seam)
+    partners[b] = (a, Seam { ..seam, from_first: seam.from_second, from_second: seam.from_first })
+    (far_a, far_b) = (far[a], far[b])
+    far[far_a] = far_b
+    far[far_b] = far_a
+  }
+
+  partners
+}
+
+// This is 0 if two runs lead away in opposite directions, and most if they go side by side.
+fn awkwardness(a: [Vector], b: [Vector]) -> F64 {
+  doubling_back * (1.0 + (heading(a) - heading(b)).cos()) / 2.0
+}
+
+fn heading(run: [Vector]) -> F64 {
+  way = run[min(3, run.size - 1)] - run[0]
+  way.y.atan2(way.x)
 }
 
 fn best_seam(first: [Vector], second: [Vector]) -> Seam? {
@@ -92,8 +130,8 @@ fn best_seam(first: [Vector], second: [Vector]) -> Seam? {
 }
 
 fn closed_if_ends_meet(run: [Vector]) -> Line {
-  if run.size < shortest_circuit { return Line { beads: run } }
-  seam = best_seam(run, run) else return Line { beads: run }
+  if run.size < shortest_circuit { return Line { beads: beads_along(run) } }
+  seam = best_seam(run, run) else return Line { beads: beads_along(run) }
   kept = run[seam.from_second..run.size - seam.from_first]
   Line { beads: beads_along(kept + [kept[0]]), is_closed: true }
 }
