@@ -1,7 +1,7 @@
 // The page says to use as many strokes as you like. These tests lift the pen, and put it down
 // again.
 import random
-import ./helpers { puzzles_with_reach, road, seen_along, stroke_along }
+import ./helpers { path, puzzles_with_reach, road, seen_along, stroke_along }
 import ./marks { Marks, report_on }
 import ./puzzle { Puzzle }
 import ./tour { levels }
@@ -63,4 +63,9 @@ test "the pen can be lifted at each of a level's crossings and sharp points" {
       expect (level.title, marks_for(puzzle, strokes)) == (level.title, full_marks)
     }
   }
+}
+
+test "two straight strokes that just miss each other have no sharp point" {
+  strokes = [path([(-400, 10), (0, 10)]), path([(0, -10), (400, -10)])]
+  expect marks_for(Puzzle(road(3, 0)), strokes) == full_marks
 }
