@@ -5,7 +5,7 @@ import ./helpers { path, puzzles_with_reach, road, seen_along, stroke_along }
 import ./marks { Marks, report_on }
 import ./puzzle { Puzzle }
 import ./tour { levels }
-import ./vector { Vector }
+import ./vector { Vector, clock_hand }
 
 const full_marks = Marks { closeness: 100, shape: 100 }
 
@@ -68,4 +68,32 @@ test "the pen can be lifted at each of a level's crossings and sharp points" {
 test "two straight strokes that just miss each other have no sharp point" {
   strokes = [path([(-400, 10), (0, 10)]), path([(0, -10), (400, -10)])]
   expect marks_for(Puzzle(road(3, 0)), strokes) == full_marks
+}
+
+// Drifts steadily across a route, by `drift` in all, so that it never leaves the glow.
+fn drifting(route: [Vector], drift: Vector) -> List<Vector> {
+  List.filled_by(route.size, i => route[i] + drift * (F64(i) / F64(route.size - 1) - 0.5))
+}
+
+test "a trace of any closed curve keeps its marks if it misses its start by 24, to any side" {
+  set_time_limit(120s)
+  for puzzle in puzzles_with_reach(each(0..=8)).filter(it => it.line.is_closed) {
+    for side in [0.0, 2.0, 4.0] {
+      stroke = drifting(puzzle.path, clock_hand(side) * 24.0)
+      case = (puzzle.arrangement(), side)
+      expect (case, marks_for(puzzle, [stroke])) == (case, full_marks)
+    }
+  }
+}
+
+test "a trace of any level keeps its marks in four strokes that miss each other by 20" {
+  set_time_limit(120s)
+  drift = clock_hand(F64(each(0..6))) * 20.0
+  for level in levels {
+    puzzle = level.puzzle()
+    route = seen_along(puzzle.path, 2.0, 0.5)
+    pieces = cut_at(route, [route.size / 4, route.size / 2, route.size * 3 / 4])
+    strokes = pieces.map(piece => drifting(piece, drift))
+    expect (level.title, marks_for(puzzle, strokes)) == (level.title, full_marks)
+  }
 }
