@@ -11,6 +11,9 @@ const widest_seam = 30
 // A line with fewer beads than this is a single loop or a slip, and not a whole closed curve.
 const shortest_circuit = 40
 
+// The gap at a seam is closed gradually, over this many beads on each side.
+const easing = 12
+
 // Where several ends meet, doubling back counts as this much more distance than going straight on.
 const doubling_back = 8.0
 
@@ -66,7 +69,7 @@ pub fn lines_from(paths: [List<Vector>]) -> List<Line> {
     var run = copy first
     var end = other_end(start)
     while partners.get(end) is some((next, seam)) {
-      run = run[..run.size - seam.from_first] + runs[next][seam.from_second..]
+      run = joined(run, runs[next], seam)
       end = other_end(next)
     }
 
@@ -129,9 +132,23 @@ fn best_seam(first: [Vector], second: [Vector]) -> Seam? {
   best
 }
 
+fn joined(first: [Vector], second: [Vector], seam: Seam) -> List<Vector> {
+  (before, after) = (first[..first.size - seam.from_first], second[seam.from_second..])
+  middle = (before[before.size - 1] + after[0]) / 2.0
+  eased_to(middle, before.reversed()).reversed() + eased_to(middle, after)
+}
+
+// Moves the start of a run to a place. A straight link across a gap would have corners that nobody
+// drew.
+fn eased_to(place: Vector, run: [Vector]) -> List<Vector> {
+  List.filled_by(run.size, i => run[i] + (place - run[0]) * (F64(max(easing - i, 0)) / F64(easing)))
+}
+
 fn closed_if_ends_meet(run: [Vector]) -> Line {
   if run.size < shortest_circuit { return Line { beads: beads_along(run) } }
   seam = best_seam(run, run) else return Line { beads: beads_along(run) }
   kept = run[seam.from_second..run.size - seam.from_first]
-  Line { beads: beads_along(kept + [kept[0]]), is_closed: true }
+  middle = (kept[0] + kept[kept.size - 1]) / 2.0
+  circuit = eased_to(middle, eased_to(middle, kept).reversed()).reversed()
+  Line { beads: beads_along(circuit), is_closed: true }
 }
