@@ -1,7 +1,7 @@
 // The page says to use as many strokes as you like. These tests lift the pen, and put it down
 // again.
 import random
-import ./helpers { path, puzzles_with_reach, road, seen_along, stroke_along }
+import ./helpers { path, puzzles_with_reach, ring, road, seen_along, stroke_along }
 import ./marks { Marks, report_on }
 import ./puzzle { Puzzle }
 import ./tour { levels }
@@ -96,4 +96,10 @@ test "a trace of any level keeps its marks in four strokes that miss each other 
     strokes = pieces.map(piece => drifting(piece, drift))
     expect (level.title, marks_for(puzzle, strokes)) == (level.title, full_marks)
   }
+}
+
+test "a deltoid keeps its three points if the pen runs on for 150 past its start" {
+  puzzle = Puzzle(ring(3, 1, 4))
+  route = seen_along(puzzle.path, 1.0, 0.5)
+  expect marks_for(puzzle, [route + route[..150]]) == full_marks
 }
