@@ -103,3 +103,29 @@ test "a deltoid keeps its three points if the pen runs on for 150 past its start
   route = seen_along(puzzle.path, 1.0, 0.5)
   expect marks_for(puzzle, [route + route[..150]]) == full_marks
 }
+
+test "a trace of any closed curve keeps its marks, however much of a second lap it adds" {
+  set_time_limit(120s)
+  for puzzle in puzzles_with_reach(each(0..=8)).filter(it => it.line.is_closed) {
+    route = seen_along(puzzle.path, 2.0, 0.5)
+    for percent in [10, 40, 95] {
+      stroke = route + route[..route.size * percent / 100]
+      case = (puzzle.arrangement(), percent)
+      expect (case, marks_for(puzzle, [stroke])) == (case, full_marks)
+    }
+  }
+}
+
+test "a trace of any level keeps its marks if the second stroke goes back over 200 of the first" {
+  set_time_limit(120s)
+  for level in levels {
+    puzzle = level.puzzle()
+    route = seen_along(puzzle.path, 2.0, 0.5)
+    for percent in [40, 50, 60] {
+      middle = route.size * percent / 100
+      strokes = [cut_at(route, [middle + 50])[0], cut_at(route, [middle - 50])[1]]
+      case = (level.title, percent)
+      expect (case, marks_for(puzzle, strokes)) == (case, full_marks)
+    }
+  }
+}
