@@ -38,8 +38,10 @@ test "a loop is measured, and its corners aren't sharp points" {
 
 test "a loop is found where its two passes run along the same row as they cross" {
   (joins, leaves, down) = (each(-40, -20), each(20, 40), each(1, -1))
-  first_pass = [(-100, -12), (-30, 0), (30, 0), (100, 12)]
-  second_pass = [(-100, 12), (joins, 0), (leaves, 0), (100, -12)]
+
+  // The ends lead away, or this would be a closed line that overlaps itself.
+  first_pass = [(-200, -150), (-100, -12), (-30, 0), (30, 0), (100, 12)]
+  second_pass = [(-100, 12), (joins, 0), (leaves, 0), (100, -12), (200, -150)]
   corners = first_pass[..] + [(100, 90), (-100, 90)] + second_pass
   expect counts([path(corners.map(((x, y)) => (x, down * y)))]).0 == 1
 }

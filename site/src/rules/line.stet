@@ -120,12 +120,29 @@ fn heading(run: [Vector]) -> F64 {
 }
 
 fn best_seam(first: [Vector], second: [Vector]) -> Seam? {
-  var best: Seam? = none
+  var best = retraced_seam(first, second)
   for from_first in 0..min(widest_seam, first.size.ceil_div(2)) {
     for from_second in 0..min(widest_seam - from_first, second.size.ceil_div(2)) {
       gap = first[first.size - 1 - from_first].distance_to(second[from_second])
       cost = gap + F64(from_first + from_second)
       if cost < (best?.cost else F64(widest_seam)) { best = Seam { from_first, from_second, cost } }
+    }
+  }
+
+  best
+}
+
+// Ends that keep side by side may overlap by as much as half of a run. That costs their average
+// gap, and a little more so that ends which simply meet come first.
+fn retraced_seam(first: [Vector], second: [Vector]) -> Seam? {
+  var best: Seam? = none
+  for overlap in 1..=min(first.size, second.size) / 2 {
+    tail = first[first.size - overlap..]
+    if any i in 0..overlap { tail[i].distance_to(second[i]) >= F64(widest_seam) } { continue }
+    gaps = List.filled_by(overlap, i => tail[i].distance_to(second[i]))
+    cost = gaps.sum() / F64(overlap) + spacing
+    if cost < (best?.cost else F64(widest_seam)) {
+      best = Seam { from_first: overlap - 1, from_second: 0, cost }
     }
   }
 
