@@ -1,6 +1,6 @@
 // Drawing speed mustn't affect the score. These tests draw one curve at several speeds.
 import ./arrangement { Arrangement, Ratio }
-import ./helpers { puzzles_with_reach, seen_along, stroke_along }
+import ./helpers { puzzles_with_reach, road, seen_along, stroke_along }
 import ./marks { Marks, report_on }
 import ./puzzle { Puzzle }
 import ./tour { levels }
@@ -61,4 +61,18 @@ test "an imperfect sketch of any level gets the same marks, with up to 12 units 
     expect (level.title, highest - lowest <= 2) == (level.title, true)
     expect (level.title, Set.of(all_marks.map(marks => marks.shape)).size) == (level.title, 1)
   }
+}
+
+// A hand trembles about 8 times a second, however slowly it goes, and is seen 60 times a second.
+// Three units are one pixel of a road on a phone.
+fn trembling(places: [Vector]) -> List<Vector> {
+  List.filled_by(places.size, i => {
+    places[i] + Vector { x: (0.84 * F64(i)).sin(), y: (0.71 * F64(i) + 1.0).sin() } * 3.0
+  })
+}
+
+test "a straight line has no sharp points when a trembling hand draws it slowly" {
+  puzzle = Puzzle(road(3, 0))
+  stroke = stroke_along(trembling(seen_along(puzzle.path, 0.2, 0.1)))
+  expect report_on([stroke], puzzle).marks() == Marks { closeness: 100, shape: 100 }
 }
