@@ -76,3 +76,14 @@ test "a straight line has no sharp points when a trembling hand draws it slowly"
   stroke = stroke_along(trembling(seen_along(puzzle.path, 0.2, 0.1)))
   expect report_on([stroke], puzzle).marks() == Marks { closeness: 100, shape: 100 }
 }
+
+test "a trembling hand that traces any level gets full marks, however slowly it goes" {
+  set_time_limit(120s)
+  stride = each(0.1, 0.3, 1.0, 3.0)
+  for level in levels {
+    puzzle = level.puzzle()
+    marks =
+      report_on([stroke_along(trembling(seen_along(puzzle.path, stride, 0.1)))], puzzle).marks()
+    expect (level.title, marks) == (level.title, Marks { closeness: 100, shape: 100 })
+  }
+}
