@@ -4,6 +4,9 @@ import ./vector { Vector }
 
 pub const spacing = 4.0
 
+// A pen that stays this near to where it has been is only trembling.
+const slack = 5.0
+
 // Two ends are joined if they're this near. Ends that run past each other are trimmed first, and
 // each bead that's trimmed counts as one unit of distance.
 const widest_seam = 30
@@ -57,7 +60,7 @@ pub fn lines_from(paths: [List<Vector>]) -> List<Line> {
   // Each path is listed twice in a row, as the run of beads that leads in from each of its ends.
   var runs = List<List<Vector>>()
   for path in paths {
-    run = beads_along(path) + [path.last() else continue]
+    run = beads_along(steadied(path)) + [path.last() else continue]
     runs.extend([run, run.reversed()])
   }
 
@@ -78,6 +81,21 @@ pub fn lines_from(paths: [List<Vector>]) -> List<Line> {
   }
 
   lines
+}
+
+// Imagine that the pen drags a weight on a string. Places where the string is slack are left out,
+// and the others aren't moved, so sharp points stay sharp.
+fn steadied(path: [Vector]) -> List<Vector> {
+  var weight = path.first() else return []
+  var kept: List<Vector> = [weight]
+  for place in path {
+    distance = place.distance_to(weight)
+    if distance <= slack { continue }
+    weight = place + (weight - place) * (slack / distance)
+    kept.push(place)
+  }
+
+  kept
 }
 
 fn other_end(end: Int) -> Int { end ^ 1 }
