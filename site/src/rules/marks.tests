@@ -62,6 +62,10 @@ test "a shuttle's line may be drawn once, or there and back" {
   expect marks_for(Puzzle(ring(2, 1, 4)), path(corners)) == Marks { closeness: 100, shape: 100 }
 }
 
+test "a shuttle's far end is found when the pen starts just short of the other one" {
+  expect marks_for(Puzzle(ring(2, 1, 4)), path([(260, 0), (295, 0), (-250, 0)])).shape == 100
+}
+
 test "stars go by the weaker mark" {
   pairs = [(29, 100), (30, 0), (100, 49), (50, 50), (79, 100), (100, 79), (80, 80)]
   stars = pairs.map(((closeness, shape)) => Marks { closeness, shape }.stars())
