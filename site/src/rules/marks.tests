@@ -66,6 +66,28 @@ test "a shuttle's far end is found when the pen starts just short of the other o
   expect marks_for(Puzzle(ring(2, 1, 4)), path([(260, 0), (295, 0), (-250, 0)])).shape == 100
 }
 
+// The true ends are at 295 to each side.
+type NearEnd = Int where 255 <= it <= 335
+type Along = Int where -295 <= it <= 295
+type Aside = Int where -40 <= it <= 40
+
+test "a sketch that reaches both ends of a shuttle has them found, whatever else is in it" (
+  ends: (NearEnd, NearEnd),
+  start: Along,
+  finish: Along?,
+  stray: (Along, Aside)?,
+) {
+  var corners: List<(Int, Int)> = [(start, 0), (ends.0, 0), (-ends.1, 0)]
+  if finish is some(x) { corners.push((x, 0)) }
+  var sketch: List<Stroke> = [stroke_along(path(corners))]
+  if stray is some((x, lean)) {
+    sketch.push(stroke_along(path([(x, 100), (x + lean, 200), (x, 300)])))
+  }
+
+  report = report_on(sketch, Puzzle(ring(2, 1, 4)))
+  expect report.sharp_points.count(call => call.verdict == :found) == 2
+}
+
 test "stars go by the weaker mark" {
   pairs = [(29, 100), (30, 0), (100, 49), (50, 50), (79, 100), (100, 79), (80, 80)]
   stars = pairs.map(((closeness, shape)) => Marks { closeness, shape }.stars())
