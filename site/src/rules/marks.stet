@@ -3,6 +3,7 @@ import json { Json }
 import ./closeness { Closeness, Percent, closeness_of }
 import ./features { features_of }
 import ./line { Line, beads_along, lines_from }
+import ./pairing { is_near }
 import ./puzzle { Puzzle }
 import ./shape { Call, compare, shape_mark }
 import ./stroke { Stroke }
@@ -45,7 +46,7 @@ pub fn report_on(sketch: [Stroke], puzzle: Puzzle) -> Report {
   drawn = features_of(lines)
   truth = puzzle.features
   tips = if puzzle.arrangement().is_shuttle() {
-    with_loose_ends(drawn.sharp_points, lines)
+    with_loose_ends(drawn.sharp_points, lines, truth.sharp_points)
   } else {
     drawn.sharp_points
   }
@@ -58,15 +59,22 @@ pub fn report_on(sketch: [Stroke], puzzle: Puzzle) -> Report {
 }
 
 // A shuttle's two sharp points are the ends of a straight line, which nobody should have to draw
-// twice. So the outermost ends of the sketch stand in for any that it lacks.
-fn with_loose_ends(sharp_points: [Vector], lines: [Line]) -> List<Vector> {
+// twice. So the sketch's ends stand in for any that it lacks: first those that are in the right
+// place, and then the outermost.
+fn with_loose_ends(sharp_points: [Vector], lines: [Line], truth: [Vector]) -> List<Vector> {
   var ends = List<Vector>()
   for line in lines {
     if not line.is_closed { ends.extend([line.bead(0), line.bead(line.beads.size - 1)]) }
   }
 
   ends.sort_by(end => -end.length())
-  sharp_points + ends[..(2 - sharp_points.size).clamp(0, ends.size)]
+  var tips: List<Vector> = copy sharp_points
+  for place in truth {
+    if tips.any(tip => is_near(place, tip)) { continue }
+    if ends.find_where(end => is_near(place, end)) is some(index) { tips.push(ends.remove(index)) }
+  }
+
+  tips + ends[..(truth.size - tips.size).clamp(0, ends.size)]
 }
 
 pub fn Report.marks(self) -> Marks {
