@@ -66,6 +66,10 @@ test "a shuttle's far end is found when the pen starts just short of the other o
   expect marks_for(Puzzle(ring(2, 1, 4)), path([(260, 0), (295, 0), (-250, 0)])).shape == 100
 }
 
+test "a shuttle's end is found when the pen comes back past its start to reach it" {
+  expect marks_for(Puzzle(ring(2, 1, 4)), path([(-180, 0), (295, 0), (-295, 0)])).shape == 100
+}
+
 // The true ends are at 295 to each side.
 type NearEnd = Int where 255 <= it <= 335
 type Along = Int where -295 <= it <= 295
