@@ -1,6 +1,6 @@
 // A line is a stroke, or several that meet end to end, as beads that are evenly spaced along it.
 // Everything that's scored is measured on lines, so ink counts by its length alone.
-import ./vector { Vector }
+import ./vector { Vector, clock_hand }
 
 pub const spacing = 4.0
 
@@ -110,7 +110,7 @@ fn partners_among(runs: [List<Vector>]) -> Map<Int, (Int, Seam)> {
     }
   }
 
-  choices.sort_by(((a, b, seam)) => seam.cost + awkwardness(runs[a], runs[b]))
+  choices.sort_by(((a, b, seam)) => seam.cost + doubling_back * alikeness(runs[a], runs[b]))
 
   // A line isn't joined to itself here, so each free end has another at the far end of its line.
   var far = List.filled_by(runs.size, end => other_end(end))
@@ -127,14 +127,13 @@ fn partners_among(runs: [List<Vector>]) -> Map<Int, (Int, Seam)> {
   partners
 }
 
-// This is 0 if two runs lead away in opposite directions, and most if they go side by side.
-fn awkwardness(a: [Vector], b: [Vector]) -> F64 {
-  doubling_back * (1.0 + (heading(a) - heading(b)).cos()) / 2.0
-}
+// This is 0 if two runs lead away in opposite directions, and 1 if they go side by side.
+fn alikeness(a: [Vector], b: [Vector]) -> F64 { (1.0 + heading(a).dot(heading(b))) / 2.0 }
 
-fn heading(run: [Vector]) -> F64 {
+// The direction in which a run sets out, with a length of 1.
+fn heading(run: [Vector]) -> Vector {
   way = run[min(3, run.size - 1)] - run[0]
-  way.y.atan2(way.x)
+  clock_hand(way.x.atan2(-way.y))
 }
 
 fn best_seam(first: [Vector], second: [Vector]) -> Seam? {
@@ -168,9 +167,19 @@ fn retraced_seam(first: [Vector], second: [Vector]) -> Seam? {
 }
 
 fn joined(first: [Vector], second: [Vector], seam: Seam) -> List<Vector> {
-  (before, after) = (first[..first.size - seam.from_first], second[seam.from_second..])
-  middle = (before[before.size - 1] + after[0]) / 2.0
-  eased_to(middle, before.reversed()).reversed() + eased_to(middle, after)
+  place = meeting_place(first, second, seam)
+  eased_to(place, first.reversed()[seam.from_first..]).reversed()
+    + eased_to(place, second[seam.from_second..])
+}
+
+// Ends meet halfway. But where they double back, the sharp point is as far out as the ink went.
+fn meeting_place(first: [Vector], second: [Vector], seam: Seam) -> Vector {
+  backward = first.reversed()
+  (a, b) = (backward[seam.from_first..], second[seam.from_second..])
+  middle = (a[0] + b[0]) / 2.0
+  if alikeness(a, b) < 0.85 { return middle }
+  places = [middle] + backward[..seam.from_first] + second[..seam.from_second]
+  places.min_by(place => place.dot(heading(a) + heading(b))) else panic("it has the middle")
 }
 
 // Moves the start of a run to a place. A straight link across a gap would have corners that nobody
@@ -183,7 +192,7 @@ fn closed_if_ends_meet(run: [Vector]) -> Line {
   if run.size < shortest_circuit { return Line { beads: beads_along(run) } }
   seam = best_seam(run, run) else return Line { beads: beads_along(run) }
   kept = run[seam.from_second..run.size - seam.from_first]
-  middle = (kept[0] + kept[kept.size - 1]) / 2.0
-  circuit = eased_to(middle, eased_to(middle, kept).reversed()).reversed()
+  place = meeting_place(run, run, seam)
+  circuit = eased_to(place, eased_to(place, kept).reversed()).reversed()
   Line { beads: beads_along(circuit), is_closed: true }
 }

@@ -67,7 +67,9 @@ test "a shuttle's far end is found when the pen starts just short of the other o
 }
 
 test "a shuttle's end is found when the pen comes back past its start to reach it" {
-  expect marks_for(Puzzle(ring(2, 1, 4)), path([(-180, 0), (295, 0), (-295, 0)])).shape == 100
+  corners: List<(Int, Int)> =
+    each([(-180, 0), (295, 0), (-295, 0)], [(-172, 0), (255, 0), (-255, 0), (-217, 0)])
+  expect marks_for(Puzzle(ring(2, 1, 4)), path(corners)).shape == 100
 }
 
 // The true ends are at 295 to each side.
