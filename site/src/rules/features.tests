@@ -1,6 +1,6 @@
 import math { tau }
 import ./helpers { path }
-import ./line { lines_from }
+import ./joining { lines_from }
 import ./vector { clock_hand }
 
 // Gives the number of loops, and then of sharp points.

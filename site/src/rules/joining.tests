@@ -5,7 +5,38 @@ import ./helpers { path, puzzles_with_reach, ring, road, seen_along, stroke_alon
 import ./marks { Marks, report_on }
 import ./puzzle { Puzzle }
 import ./tour { levels }
-import ./vector { Vector, clock_hand }
+
+test "strokes that meet are one line, in any order and either direction" {
+  var pieces = [path([(0, 0), (100, 0)]), path([(110, 0), (200, 0)]), path([(190, 3), (300, 3)])]
+  pieces[each(0..3)].reverse()
+  pieces.swap(2, each(0..3))
+  [line] = lines_from(pieces) else panic("they weren't joined")
+  expect 75 <= line.beads.size <= 76 and not line.is_closed
+}
+
+test "strokes that are apart, or that only cross, stay separate" {
+  expect lines_from([path([(0, 0), (100, 0)]), path([(140, 0), (200, 0)])]).size == 2
+  expect lines_from([path([(0, 0), (200, 200)]), path([(0, 200), (200, 0)])]).size == 2
+}
+
+test "a circuit is closed if it stops a little short of its start, or runs past it" {
+  (end, is_closed) = each((50, false), (85, true), (100, true), (170, true))
+  lines = lines_from([path([(100, 0), (200, 0), (200, 200), (0, 200), (0, 2), (end, 2)])])
+  expect lines.map(line => line.is_closed) == [is_closed]
+  expect lines[0].beads.size <= 200
+}
+
+test "any strokes at all make lines of evenly spaced beads" (strokes: List<List<(i8, i8)>>) {
+  paths = strokes.map(corners => path(corners.map(((x, y)) => (Int(x), Int(y)))))
+  lines = lines_from(paths)
+  expect lines.is_empty() == paths.all(it => it.is_empty()) and lines.size <= paths.size
+  for line in lines {
+    expect not line.beads.is_empty()
+    for i in 1..line.beads.size {
+      expect line.beads[i].distance_to(line.beads[i - 1]).is_near(4.0, 1e-6)
+    }
+  }
+}
 
 const full_marks = Marks { closeness: 100, shape: 100 }
 

@@ -2,7 +2,8 @@
 import json { Json }
 import ./closeness { Closeness, Percent, closeness_of }
 import ./features { features_of }
-import ./line { Line, beads_along, lines_from }
+import ./joining { lines_from }
+import ./line { Line, beads_along }
 import ./pairing { is_near }
 import ./puzzle { Puzzle }
 import ./shape { Call, compare, shape_mark }
