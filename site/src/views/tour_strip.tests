@@ -58,6 +58,16 @@ test "a tile keeps its secret while the wheel rolls, but leaving early loses no 
   expect tab.count(css(".ink")) == 0 and tab.is_disabled("Roll the wheel")
 }
 
+test "a reload while the wheel rolls loses no marks" {
+  set_time_limit(120s)
+  tab = open_game()
+  draw_cycloid(tab)
+  tab.click("Roll the wheel")
+  wait(1s)
+  tab.reload()
+  expect tab.texts(css(".kicker span")) == ["Puzzle 2 of 18", "3 of 54 stars"]
+}
+
 test "a click on the current level keeps the sketch" {
   tab = open_game()
   draw(tab, [(0, 0), (90, 0)])
