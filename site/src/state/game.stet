@@ -21,6 +21,14 @@ live track = @round.puzzle.arrangement().track
 // Until the sketch is handed in, no more of the answer shows than the nudge does.
 tested claim if @round.is_open() { @step <= @traced_step <= @track.nudge_step() }
 
+// A go on the tour is safe from the moment that it's handed in, however the player then leaves.
+tested claim if @round.report is some(report) {
+  if tour.index_of(@round.puzzle.arrangement()) is some(index) {
+    saved.progress.best.get(tour.levels[index].title) is some(kept)
+      and kept.stars() >= report.marks().stars()
+  }
+}
+
 // What the game sees in the sketch, which the player is shown before handing it in.
 pub live drawn_features = features_of(lines_of(@round.sketch))
 
