@@ -6,7 +6,6 @@ import ./rules/tour { levels }
 import ./state/commands
 import ./state/course
 import ./state/game
-import ./state/saved
 import ./views/board { Board }
 import ./views/masthead { Masthead }
 import ./views/result_panel { ResultPanel }
@@ -37,7 +36,7 @@ view Panel() {
             "Free play"
           }
         </span>
-        <span>"{saved.progress.stars()} of {most_stars * levels.size} stars"</span>
+        <span>"{game.shown_progress.stars()} of {most_stars * levels.size} stars"</span>
       </p>
       <h2>{course.level?.title else "Off the tour"}</h2>
     </hgroup>

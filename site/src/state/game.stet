@@ -2,6 +2,7 @@
 import math { pi }
 import ../rules/features { features_of }
 import ../rules/marks { lines_of }
+import ../rules/progress { Progress }
 import ../rules/puzzle { Puzzle }
 import ../rules/round { Edit, Round }
 import ../rules/tour
@@ -48,13 +49,16 @@ pub live phase: Phase = if @round.is_open() {
   :marked
 }
 
+// While the wheel rolls, the tour is shown as it was, or its tile would give the answer away.
+var progress_before = Progress {}
+pub live shown_progress = if @phase == :rolling { @progress_before } else { saved.progress }
+
 fn opening_puzzle() -> Puzzle {
   address.linked_puzzle() else tour.levels[saved.progress.first_unplayed() else 0].puzzle()
 }
 
 pub fn start(take puzzle: Puzzle) {
-  // Someone who leaves while the wheel is rolling still gets their marks.
-  skip_to_end()
+  roll_to_end.stop()
   pen.lift()
   turtle.put_away()
   address.follow(puzzle.arrangement())
@@ -69,8 +73,11 @@ pub fn try_again() { start(@round.puzzle) }
 
 pub fn hand_in() {
   pen.lift()
-  if not @round.is_open() or @round.sketch.is_empty() { return }
+  if not @round.is_open() { return }
   @round.hand_in()
+  report = @round.report else return
+  @progress_before = saved.progress
+  saved.record(@round.puzzle.arrangement(), report.marks())
   nudge.stop()
   roll_to_end()
 }
@@ -103,14 +110,8 @@ pub action nudge(delay: Duration) {
 }
 
 fn show_step(shown: Int) {
-  was_rolling = @phase == :rolling
   @step = shown
   @traced_step = max(@traced_step, shown)
-
-  // If the marks were recorded any sooner, the tour's tile would give the answer away.
-  if was_rolling and @phase == :marked and @round.report is some(report) {
-    saved.record(@round.puzzle.arrangement(), report.marks())
-  }
 }
 
 fn roll_to(goal: Int, time: Duration) {

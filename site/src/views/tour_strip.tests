@@ -51,7 +51,7 @@ test "a tile keeps its secret while the wheel rolls, but leaving early loses no 
   draw_cycloid(tab)
   tab.click("Roll the wheel")
   wait(1s)
-  expect tab.count(css(".tile > svg")) == 0
+  expect tab.count(css(".tile > svg")) == 0 and tab.is_visible("0 of 54 stars")
   tab.click("8. Three to one")
   wait(9s)
   expect tab.count(css(".tile > svg")) == 1 and tab.is_visible("1. A spot on a tire, 3 stars")
