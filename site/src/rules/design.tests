@@ -1,4 +1,4 @@
-import ./helpers { road }
+import ./helpers { ring, road }
 
 test "deals are varied, and have loops, sharp points and smooth curves among them" {
   dealt = List.filled_by(100, seed => deal(seed, road(2, 4)).arrangement())
@@ -6,4 +6,12 @@ test "deals are varied, and have loops, sharp points and smooth curves among the
   expect 20 <= dealt.count(it => it.loop_count() > 0) <= 50
   expect 20 <= dealt.count(it => it.sharp_point_count() > 0) <= 50
   expect 30 <= dealt.count(it => it.track.is_closed()) <= 80
+}
+
+test "a deal is never the last puzzle again, in other sizes" {
+  set_time_limit(120s)
+  for seed in 0..200 {
+    dealt = deal(seed, ring(4, 2, 4)).arrangement()
+    expect (seed, dealt.is_shuttle()) == (seed, false)
+  }
 }

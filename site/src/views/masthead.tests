@@ -33,6 +33,15 @@ test "a surprise is a new puzzle, which a reload keeps" {
   expect tab.address() == "/"
 }
 
+test "surprises stay in free play" {
+  set_time_limit(120s)
+  tab = open_game()
+  for _ in 0..25 {
+    tab.click("Surprise me")
+    expect tab.texts(css(".kicker span"))[0] == "Free play"
+  }
+}
+
 test "the last level leads to one that was skipped, or else to free play" {
   skipped = each(0, 1)
   tab = open_game()
