@@ -111,6 +111,15 @@ pub fn Arrangement.loop_count(self) -> Int {
   if has_loops { @track.dips() } else { 0 }
 }
 
+// Only the ratio of the sizes matters, so 4 to 2 is the same puzzle as 2 to 1.
+pub fn Arrangement.is_like(self, other: Arrangement) -> Bool {
+  @reach == other.reach and match (@track, other.track) {
+    (:ring(a), :ring(b)) | (:wheel(a), :wheel(b)) | (:peg(a), :peg(b)) =>
+      a.track * b.wheel == a.wheel * b.track
+    else => @track == other.track
+  }
+}
+
 // Whether the dot only slides to and fro along one straight line.
 pub fn Arrangement.is_shuttle(self) -> Bool {
   @track is :ring(ratio) and 2 * ratio.wheel == ratio.track and @reach == rim

@@ -31,3 +31,10 @@ test "in a ring, the wheel's size matters too" {
   expect counts(ring(4, 2, 6)) == (0, 0)
   expect ring(4, 2, 4).is_shuttle() and not ring(4, 2, 3).is_shuttle()
 }
+
+test "arrangements are alike if they only differ in scale" {
+  expect ring(4, 2, 4).is_like(ring(6, 3, 4)) and road(2, 4).is_like(road(2, 4))
+  expect not ring(4, 2, 4).is_like(ring(4, 1, 4)) and not ring(4, 2, 4).is_like(ring(4, 2, 3))
+  around = Arrangement { track: :wheel(Ratio { track: 2, wheel: 1 }), reach: 4 }
+  expect not around.is_like(ring(2, 1, 4)) and not road(2, 4).is_like(road(3, 4))
+}

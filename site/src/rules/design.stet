@@ -5,6 +5,7 @@ import ./arrangement {
   Arrangement, CircleSize, HillCount, Ratio, Reach, Track, Turns, largest_size, longest_reach, rim,
 }
 import ./puzzle { Puzzle }
+import ./tour
 
 pub table Kind | label: Str {
   road         | "Road"
@@ -37,7 +38,10 @@ pub fn Design.arrangement(self) -> Arrangement? {
 
 // Tries designs at random, and discards them until one is both fair and new.
 pub fn deal(seed: Int, last: Arrangement) -> Puzzle {
-  claim result.arrangement() != last
+  claim result.arrangement() != last and not result.arrangement().is_like(last)
+
+  // A level would put the player back on the tour.
+  claim tour.index_of(result.arrangement()) is none
 
   var rng = random.new(seed)
   loop {
