@@ -46,7 +46,7 @@ pub fn deal(seed: Int, last: Arrangement) -> Puzzle {
   var rng = random.new(seed)
   loop {
     arrangement = random_design(edit rng).arrangement() else continue
-    if arrangement == last { continue }
+    if arrangement.is_like(last) or tour.index_of(arrangement) is not none { continue }
     return Puzzle(arrangement) catch _ { continue }
   }
 }
