@@ -70,6 +70,9 @@ pub fn Track.wheel_teeth(self) -> Int { teeth(@ratio()?.wheel else 1) }
 pub fn Track.last_step(self) -> Int {
   claim result >= teeth_per_size
 
+  // A closed journey is as many laps as the question says, which is the fewest that will do.
+  claim if @ratio() is some(ratio) { result == ratio.laps() * teeth(ratio.track) }
+
   match self {
     :road(turns) | :hills(turns, _) => turns * teeth(1)
     :ring(ratio) | :wheel(ratio) | :peg(ratio) => ratio.laps() * teeth(ratio.track)

@@ -72,6 +72,13 @@ test "a shuttle's end is found when the pen comes back past its start to reach i
   expect marks_for(Puzzle(ring(2, 1, 4)), path(corners)).shape == 100
 }
 
+test "a shuttle's ends are only found where they're drawn" {
+  shuttle = Puzzle(ring(2, 1, 4))
+  expect marks_for(shuttle, path([(-295, 0), (200, 0)])).shape == 75
+  expect marks_for(shuttle, path([(0, -295), (0, 295)])).shape == 50
+  expect marks_for(shuttle, Puzzle(ring(2, 1, 2)).path).shape == 0
+}
+
 // The true ends are at 295 to each side.
 type NearEnd = Int where 255 <= it <= 335
 type Along = Int where -295 <= it <= 295
