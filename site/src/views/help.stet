@@ -9,7 +9,8 @@ pub view Help(on.close) {
     <p>
       <strong>"Closeness"</strong>
       " is how much of the real path you covered, times how much of your ink kept to it. "
-      "Anywhere in its glow is close enough. Speed never counts."
+      "Anywhere in its glow is close enough. Time never counts, but a very quick stroke can cut "
+      "its corners."
     </p>
     <p>
       <strong>"Loops and points"</strong>
