@@ -66,3 +66,13 @@ pub fn seen_along(route: [Vector], stride: F64, first: F64) -> List<Vector> {
 
   places + [route[route.size - 1]]
 }
+
+// The part of a route between two distances along it, as a pen that's seen every 3 units draws it.
+pub fn stretch_of(route: [Vector], from: Int, to: Int) -> List<Vector> {
+  places = seen_along(route, 1.0, 1.0)
+  seen_along(places[from..=min(to, places.size - 1)], 3.0, 3.0)
+}
+
+pub fn shifted(route: [Vector], by_x: F64, by_y: F64) -> List<Vector> {
+  route.map(place => place + Vector { x: by_x, y: by_y })
+}

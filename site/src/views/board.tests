@@ -25,6 +25,14 @@ test "the page says what it sees in the sketch, and where" {
   expect tab.count(css(".seen")) == 2
 }
 
+test "ink that's gone over again shows nothing new before the hand-in" {
+  tab = open_game()
+  draw(tab, [(-400, -64), (-200, 60), (-100, -70)])
+  draw(tab, [(-100, -62), (-200, 68), (-400, -56)])
+  expect tab.texts(css(".reading")) == ["Your sketch has no loops and 1 sharp point."]
+  expect tab.count(css(".seen")) == 1
+}
+
 test "Undo takes back a stroke, or a Clear" {
   tab = open_game()
   expect tab.is_disabled("Undo") and tab.is_disabled("Clear")
