@@ -1,9 +1,11 @@
 // Sketchers go over their own ink. That mustn't add a loop or a sharp point, or count one twice.
+import random
 import ./arrangement { Arrangement, Ratio }
-import ./helpers { ring, road, seen_along, shifted, stretch_of, stroke_along }
+import ./helpers { puzzles_with_reach, ring, road, seen_along, shifted, stretch_of, stroke_along }
 import ./marks { Marks, report_on }
 import ./puzzle { Puzzle }
-import ./vector { Vector }
+import ./tour { levels }
+import ./vector { Vector, clock_hand }
 import ./wording { verdict_counts }
 
 // Gives the mark for loops and points, and then the verdicts on the loops and on the sharp points.
@@ -63,4 +65,82 @@ test "a deltoid can be traced twice around in one stroke" {
 test "the snail can be traced in two whole strokes" {
   puzzle = Puzzle(Arrangement { track: :wheel(Ratio { track: 1, wheel: 1 }), reach: 7 })
   expect outcome(puzzle, [puzzle.path, puzzle.path]) == (100, "1 found", nothing)
+}
+
+fn shape_for(puzzle: Puzzle, routes: [List<Vector>]) -> Int { outcome(puzzle, routes).0 }
+
+test "an exact trace of any puzzle gets 100 for loops and points, drawn once or twice" {
+  set_time_limit(120s)
+  for puzzle in puzzles_with_reach(each(0..=8)) {
+    route = seen_along(puzzle.path, 6.0, 6.0)
+    var sketches: List<List<List<Vector>>> = [[route], [route, route], [route, route.reversed()]]
+    if puzzle.line.is_closed {
+      from_elsewhere = route[route.size / 3..] + route[..=route.size / 3]
+      sketches.extend([[route + route], [route, from_elsewhere]])
+    }
+
+    for way, sketch in sketches {
+      case = (puzzle.arrangement(), way)
+      expect (case, shape_for(puzzle, sketch)) == (case, 100)
+    }
+  }
+}
+
+test "an exact trace of any puzzle gets 100 for loops and points in strokes that overlap" {
+  set_time_limit(120s)
+  for seed, puzzle in puzzles_with_reach(each(0..=8)) {
+    var rng = random.new(seed)
+    length = 80 + rng.below(200)
+    var strokes = overlapping(puzzle.path, length, length * (30 + rng.below(50)) / 100)
+    rng.shuffle(edit strokes)
+    for edit stroke in strokes {
+      if rng.chance(0.5) { stroke.reverse() }
+    }
+
+    case = puzzle.arrangement()
+    expect (case, shape_for(puzzle, strokes)) == (case, 100)
+  }
+}
+
+type LevelIndex = Int where 0 <= it < 18
+type Hundredths = Int where 0 <= it <= 100
+
+// A stroke over part of a curve. It's 10 away at most, of which `weave` swings to and fro.
+data TouchUp { ends: (Hundredths, Hundredths), side: u8, weave: Hundredths }
+type TouchUps = List<TouchUp> where it.size <= 4
+
+fn TouchUp.over(self, route: [Vector]) -> List<Vector> {
+  places = seen_along(route, 3.0, 3.0)
+  (from, to) = (@ends.0 * (places.size - 1) / 100, @ends.1 * (places.size - 1) / 100)
+  part = places[min(from, to)..=max(from, to)]
+  weave = F64(@weave) / 100.0
+  stroke = List.filled_by(part.size, i => {
+    part[i] + clock_hand(F64(@side)) * 10.0 * (1.0 - weave + weave * (F64(i) / 5.0).sin())
+  })
+
+  if from <= to { stroke } else { stroke.reversed() }
+}
+
+test "no strokes within 10 of a level's trace change its loops and points" (
+  index: LevelIndex,
+  touch_ups: TouchUps,
+) {
+  set_time_limit(120s)
+  puzzle = levels[index].puzzle()
+  again = touch_ups.map(touch_up => touch_up.over(puzzle.path))
+  expect outcome(puzzle, [puzzle.path] + again) == outcome(puzzle, [puzzle.path])
+}
+
+test "no further laps within 10 of the first change a level's loops and points" (
+  index: LevelIndex,
+  lap: TouchUp,
+  whole_laps: Bool,
+) {
+  set_time_limit(120s)
+  puzzle = levels[index].puzzle()
+  if not puzzle.line.is_closed { return }
+  whole = TouchUp { ..lap, ends: (0, 100) }.over(puzzle.path)
+  rest = TouchUp { ..lap, ends: (0, lap.ends.1) }.over(puzzle.path)
+  route = puzzle.path + (if whole_laps { whole + rest } else { rest })
+  expect outcome(puzzle, [route]) == outcome(puzzle, [puzzle.path])
 }
