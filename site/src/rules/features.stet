@@ -2,6 +2,7 @@
 // here, so they're held to the same standard.
 import ./line { Line }
 import ./loops { Loop, loops_in }
+import ./retracing { is_over }
 import ./vector { Vector }
 
 // A turn is measured between the beads this far on either side. A sharp point has to show both
@@ -9,17 +10,44 @@ import ./vector { Vector }
 const close_up = 3
 const further_off = 7
 
+// A pen that turns this many degrees has turned back.
+const turning_back = 155.0
+
+// A sharp point this near to another is that one again, if all but a few of its beads go over ink.
+const same_point = 56.0
+const overshoot = 4
+
 pub data Features { loops: List<Loop> = [], sharp_points: List<Vector> = [] }
 
+// Ink that only goes over earlier ink adds nothing, unless the pen turns back at a new place.
 pub fn features_of(lines: [Line]) -> Features {
   var features = Features {}
-  for line in lines {
-    found = loops_in(line)
-    features.sharp_points.extend(sharp_points_in(line, found))
-    features.loops.extend(found)
+  for index, line in lines {
+    its_loops = loops_in(line)
+    others = lines[..index]
+    features.loops.extend(its_loops.filter(it => fresh_beads(it.start, it.size, line, others) > 0))
+    for tip in tips_in(line, its_loops) {
+      place = line.bead(tip)
+      fresh = fresh_beads(tip - further_off, 2 * further_off + 1, line, others)
+      is_new = if features.sharp_points.any(other => other.distance_to(place) <= same_point) {
+        fresh > overshoot
+      } else {
+        fresh > 0 or turn_at(line, tip, further_off) >= turning_back
+      }
+
+      if is_new { features.sharp_points.push(place) }
+    }
   }
 
   features
+}
+
+// Counts the beads of a stretch that go over neither their own line's earlier beads nor the others.
+fn fresh_beads(start: Int, size: Int, line: Line, others: [Line]) -> Int {
+  earlier = line.beads[max(start + size - line.beads.size, 0)..max(start, 0)]
+  List.filled_by(size, i => line.bead(start + i)).count(bead => {
+    not is_over(bead, earlier) and not others.any(other => is_over(bead, other.beads))
+  })
 }
 
 // The most that a line turns anywhere outside its loops, seen close up, in degrees.
@@ -27,7 +55,7 @@ pub fn tightest_turn(line: Line, its_loops: [Loop]) -> F64 {
   clear_positions(line, its_loops).map(position => turn_at(line, position, close_up)).max() else 0.0
 }
 
-fn sharp_points_in(line: Line, its_loops: [Loop]) -> List<Vector> {
+fn tips_in(line: Line, its_loops: [Loop]) -> List<Int> {
   var sharp = clear_positions(line, its_loops).filter(position => is_sharp(line, position))
   sharp.sort_by(position => -turn_at(line, position, close_up))
 
@@ -37,7 +65,7 @@ fn sharp_points_in(line: Line, its_loops: [Loop]) -> List<Vector> {
     if tips.all(tip => beads_apart(line, tip, position) > 2 * further_off) { tips.push(position) }
   }
 
-  tips.sorted().map(tip => line.bead(tip))
+  tips.sorted()
 }
 
 // Leaves out the ends of the line, where a pen often hooks, and its loops, which may be pointed.

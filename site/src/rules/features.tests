@@ -73,3 +73,44 @@ test "a figure of eight has two loops" {
 
   expect counts([eight]) == (2, 0)
 }
+
+test "a pen that turns back makes a sharp point even on old ink, but only once in each place" {
+  expect counts([path([(-400, 0), (400, 0), (-400, 5)])]) == (0, 1)
+  expect counts([path([(-400, 0), (400, 0), (-400, 5), (400, 3), (-400, 0)])]) == (0, 2)
+  expect counts([path([(-400, 0), (400, 0)]), path([(0, 0), (200, 3), (100, 5)])]) == (0, 1)
+}
+
+test "two strokes that meet make a sharp point only if they part within 160" {
+  (together, sharp_points) = each((0, 1), (120, 1), (150, 0), (600, 0))
+  second = path([(0, 0), (together, 2), (together + 200, 100)])
+  expect counts([path([(900, 0), (0, 0)]), second]) == (0, sharp_points)
+}
+
+test "a stroke that goes over a sharp point and then leaves doesn't count it again" {
+  first = path([(-200, -200), (0, 0), (200, -200)])
+  expect counts([first, path([(-300, -180), (-100, -96), (0, 4), (100, -96), (300, -180)])])
+    == (0, 1)
+}
+
+test "two sharp points whose tips touch are still two" {
+  left = path([(-100, -60), (0, 0), (-100, 60)])
+  expect counts([left, path([(100, -60), (4, 0), (100, 60)])]) == (0, 2)
+}
+
+test "a stroke that turns from one line onto another, where they cross, adds nothing" {
+  cross = [path([(-200, 0), (200, 0)]), path([(0, -200), (0, 200)])]
+  expect counts(cross[..] + [path([(-100, 2), (2, 2), (2, 100)])]) == (0, 0)
+}
+
+test "a loop counts once if the pen goes around it twice" {
+  around = [(60, 0), (60, 60), (0, 60), (0, 0)]
+  expect counts([path([(-100, 0)][..] + around + around + [(0, -100)])]) == (1, 0)
+}
+
+test "a circle by itself is no loop, however often the pen goes around it" {
+  spiral = List.filled_by(60 * each(1, 2, 3) + 1, i => {
+    clock_hand(tau * F64(i) / 60.0) * 40.0 + Vector { x: F64(i) / 20.0 }
+  })
+
+  expect counts([spiral]) == (0, 0)
+}

@@ -48,6 +48,13 @@ test "one of a tire's sharp points can be touched up" {
   expect outcome(puzzle, [puzzle.path, touch_up]) == (100, nothing, "2 found")
 }
 
+test "touch-ups on both sides of a line's end don't make a sharp point there" {
+  puzzle = Puzzle(road(3, 0))
+  (above, below) = (stretch_of(puzzle.path, 0, 50), stretch_of(puzzle.path, 0, 400))
+  strokes = [copy puzzle.path, shifted(above, 0.0, -10.0).reversed(), shifted(below, 0.0, 10.0)]
+  expect outcome(puzzle, strokes) == (100, nothing, nothing)
+}
+
 test "a tire's arches can be three strokes that meet at the sharp points" {
   puzzle = Puzzle(road(2, 4))
   arches = [(0, 360), (360, 1080), (1080, 1440)].map(((from, to)) => {
@@ -143,4 +150,11 @@ test "no further laps within 10 of the first change a level's loops and points" 
   rest = TouchUp { ..lap, ends: (0, lap.ends.1) }.over(puzzle.path)
   route = puzzle.path + (if whole_laps { whole + rest } else { rest })
   expect outcome(puzzle, [route]) == outcome(puzzle, [puzzle.path])
+}
+
+test "the join between two later laps doesn't make a sharp point" {
+  puzzle = levels[14].puzzle()
+  laps =
+    [100, 4].flat_map(end => TouchUp { ends: (0, end), side: 44, weave: 100 }.over(puzzle.path))
+  expect outcome(puzzle, [puzzle.path + laps]) == (100, nothing, "2 found")
 }

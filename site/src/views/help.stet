@@ -16,7 +16,8 @@ pub view Help(on.close) {
       <strong>"Loops and points"</strong>
       " gives half the credit for drawing each one, and half for putting it near the right place. "
       "Extras count against you. As you sketch, a circle shows each loop that's been seen, and a "
-      "diamond each sharp point. A loop has to cross itself, and strokes that meet are joined."
+      "diamond each sharp point. A loop has to cross itself, and strokes that meet are joined. "
+      "Going over your own ink adds nothing, but turning back without lifting makes a sharp point."
     </p>
     <p>
       <strong>"One star"</strong>
