@@ -1,5 +1,6 @@
 import math { tau }
 import test_tabs { BrowserTab, css, open_blank_tab }
+import ./rules/helpers { path }
 import ./rules/vector { Vector }
 
 // Fewer frames make the long rolls quick to test.
@@ -29,14 +30,16 @@ pub fn is_at(tab: BrowserTab, selector: Str, x: F64, y: F64, slack: F64 = 0.2) -
 
 pub fn point_at(tab: BrowserTab, x: Int, y: Int) { tab.point_at(css("#board"), F64(x), F64(y)) }
 
-pub fn draw(tab: BrowserTab, corners: [(Int, Int)]) {
-  for i, (x, y) in corners {
-    point_at(tab, x, y)
+pub fn draw_through(tab: BrowserTab, places: [Vector]) {
+  for i, place in places {
+    tab.point_at(css("#board"), place.x, place.y)
     if i == 0 { tab.pointer_down() }
   }
 
   tab.pointer_up()
 }
+
+pub fn draw(tab: BrowserTab, corners: [(Int, Int)]) { draw_through(tab, path(corners)) }
 
 // Draws the first puzzle's two arches, from the textbook's formula.
 pub fn draw_cycloid(tab: BrowserTab) {
