@@ -99,6 +99,7 @@ main { display: grid; grid-template-columns: minmax(0, 1fr) 21.5rem; gap: 22px; 
 .stage:has(:focus-visible) { border-color: var(--ink); }
 #board.open { cursor: crosshair; touch-action: none; }
 .ink { stroke: var(--ink); stroke-width: 4; }
+.ink.too-quick { stroke: var(--wrong); stroke-dasharray: 9 11; }
 .nib { fill: white; stroke: var(--ink); stroke-width: 2; }
 .seen { stroke: var(--ink); stroke-width: 1.5; stroke-dasharray: 3 4; }
 .glow { stroke: #ff7a2f; opacity: 0.09; }
@@ -165,6 +166,15 @@ main { display: grid; grid-template-columns: minmax(0, 1fr) 21.5rem; gap: 22px; 
 .how-to { margin: 0; padding: 16px 0 0 1.4em; border-top: 1px solid var(--edge); color: var(--faint); }
 .how-to li + li { margin-top: 10px; }
 .how-to li::marker { color: var(--lamp); }
+
+/* A warning covers the steps, so that the panel keeps its height and the board holds still. */
+.advice { display: contents; }
+.advice:has(.warning) { display: grid; }
+.advice:has(.warning) > * { grid-area: 1 / 1; }
+.warning + .how-to { visibility: hidden; }
+.warning { display: flex; gap: 8px; color: var(--wrong); }
+.warning svg { flex: none; margin-top: 0.2em; }
+
 .reading { min-height: 3em; margin-top: auto; color: var(--faint); align-content: end; }
 .reading strong { color: var(--ink); }
 .actions { display: flex; flex-wrap: wrap; gap: 8px; }

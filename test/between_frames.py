@@ -38,13 +38,15 @@ PLAY = """async (places, per_frame) => {
   }
   board.dispatchEvent(event("pointerup", places.at(-1)));
 
+  await find(() => document.querySelector(".reading strong"));
+  const warned = document.querySelector(".warning") != null;
   await click("Roll the wheel");
   await click("Skip to the end");
   await find(() => document.querySelector(".mark"));
   const ink = document.querySelector(".ink").getAttribute("d");
   const marks = [...document.querySelectorAll(".mark b")].map((mark) => Number(mark.textContent));
   await click("Try again");
-  return { ink: ink.slice(1).split("L").map((pair) => pair.split(" ").map(Number)), marks };
+  return { ink: ink.slice(1).split("L").map((pair) => pair.split(" ").map(Number)), marks, warned };
 }"""
 
 
@@ -93,10 +95,14 @@ def check(tab, url):
         quick = tab.play(per_frame)
         assert quick == slow, (per_frame, quick)
 
+    # With the places between frames, these arches are slow enough. Without them, they wouldn't be.
+    assert not slow["warned"], slow
+
     # A browser that can't give those places still draws, through the last place of each frame.
     tab.run("delete PointerEvent.prototype.getCoalescedEvents")
     coarse = tab.play(per_frame=8)
     assert coarse["ink"] == ARCHES[::8] and coarse["marks"] != slow["marks"], coarse
+    assert coarse["warned"], coarse
 
 
 def main():

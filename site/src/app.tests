@@ -21,6 +21,8 @@ test "the page fits a phone either way up, and the board holds still while it's 
   board = tab.bounding_box(css("#board"))
   draw(tab, [(0, 0), (90, 0)])
   expect tab.bounding_box(css("#board")) == board and board.y + board.height <= F64(height)
+  draw(tab, [(0, 50), (90, 50), (90, 140)])
+  expect tab.is_visible(css(".warning")) and tab.bounding_box(css("#board")) == board
   roll(tab)
   expect tab.bounding_box(css("#board")) == board
   expect not tab.overflows_horizontally(css("html"))

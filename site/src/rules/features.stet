@@ -86,7 +86,7 @@ fn is_sharp(line: Line, position: Int) -> Bool {
 fn turn_at(line: Line, position: Int, span: Int) -> F64 {
   arriving = line.bead(position) - line.bead(position - span)
   leaving = line.bead(position + span) - line.bead(position)
-  arriving.cross(leaving).abs().atan2(arriving.dot(leaving)).to_degrees()
+  arriving.degrees_to(leaving)
 }
 
 fn beads_apart(line: Line, a: Int, b: Int) -> Int {

@@ -76,3 +76,24 @@ pub fn stretch_of(route: [Vector], from: Int, to: Int) -> List<Vector> {
 pub fn shifted(route: [Vector], by_x: F64, by_y: F64) -> List<Vector> {
   route.map(place => place + Vector { x: by_x, y: by_y })
 }
+
+// Moves are in fives, so that many are pauses, or just 20 long, or in line with the last.
+pub type Fives = Int where -6 <= it <= 6
+pub type Moves = List<(Fives, Fives)> where it.size <= 5
+
+// The rule for a stroke that's too quick, in whole numbers. The cosine of 30 degrees is the square
+// root of three quarters.
+pub fn breaks_the_pace(moves: [(Fives, Fives)]) -> Bool {
+  steps = moves.filter(move => move != (0, 0)).map(((x, y)) => (5 * x, 5 * y))
+  any i in 1..steps.size {
+    ((ax, ay), (bx, by)) = (steps[i - 1], steps[i])
+    (a_squared, b_squared, dot) = (ax * ax + ay * ay, bx * bx + by * by, ax * bx + ay * by)
+    max(a_squared, b_squared) > 20 * 20 and (dot < 0 or 4 * dot * dot < 3 * a_squared * b_squared)
+  }
+}
+
+pub fn corners_after(moves: [(Fives, Fives)]) -> List<(Int, Int)> {
+  var corners: List<(Int, Int)> = [(0, 0)]
+  for i, (x, y) in moves { corners.push((corners[i].0 + 5 * x, corners[i].1 + 5 * y)) }
+  corners
+}

@@ -9,3 +9,8 @@ pub fn Vector.dot(self, other: Vector) -> F64 { @x * other.x + @y * other.y }
 pub fn Vector.cross(self, other: Vector) -> F64 { @x * other.y - @y * other.x }
 pub fn Vector.length(self) -> F64 { @dot(self).sqrt() }
 pub fn Vector.distance_to(self, other: Vector) -> F64 { (other - self).length() }
+
+// How far it is from this direction to another, whichever way around is shorter.
+pub fn Vector.degrees_to(self, other: Vector) -> F64 {
+  @cross(other).abs().atan2(@dot(other)).to_degrees()
+}

@@ -4,7 +4,7 @@ import ../rules/features { features_of }
 import ../rules/marks { lines_of }
 import ../rules/progress { Progress }
 import ../rules/puzzle { Puzzle }
-import ../rules/round { Edit, Round }
+import ../rules/round { Edit, Round, strokes_of }
 import ../rules/tour
 import ./address
 import ./pen
@@ -31,7 +31,7 @@ tested claim if @round.report is some(report) {
 }
 
 // What the game sees in the sketch, which the player is shown before handing it in.
-pub live drawn_features = features_of(lines_of(@round.sketch))
+pub live drawn_features = features_of(lines_of(strokes_of(@round.sketch)))
 
 pub fn change_sketch(change: Edit) {
   pen.lift()

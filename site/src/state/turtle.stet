@@ -31,7 +31,7 @@ pub fn press(event: KeyEvent) {
 }
 
 fn end_of_sketch() -> Vector {
-  game.round.sketch.last()?.tip.place() else game.round.puzzle.path[0]
+  game.round.sketch.last()?.stroke.tip.place() else game.round.puzzle.path[0]
 }
 
 fn go_forward(from: Turtle, is_drawing: Bool = true) {

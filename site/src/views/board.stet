@@ -92,6 +92,12 @@ view Trail() {
 }
 
 view Ink() {
-  for i, stroke in game.round.sketch key i { <path class="ink" d={path_through(stroke.places())}/> }
-  if pen.held is some((_, stroke)) { <path class="ink" d={path_through(stroke.places())}/> }
+  for i, ink in game.round.sketch key i {
+    <path
+      class="ink"
+      class.too-quick={ink.is_too_quick and game.round.is_open()}
+      d={path_through(ink.stroke.places())}
+    />
+  }
+  if pen.held is some((_, stroke, _)) { <path class="ink" d={path_through(stroke.places())}/> }
 }

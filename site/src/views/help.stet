@@ -10,7 +10,7 @@ pub view Help(on.close) {
       <strong>"Closeness"</strong>
       " is how much of the real path you covered, times how much of your ink kept to it. "
       "Anywhere in its glow is close enough. Time never counts, but a very quick stroke can cut "
-      "its corners."
+      "its corners. Such a stroke is dashed, with a warning, so that you can undo it and go slower."
     </p>
     <p>
       <strong>"Loops and points"</strong>

@@ -12,11 +12,19 @@ pub view SketchPanel() {
     <strong>{wording.dot_position(@arrangement.reach)}</strong>
     ". Where does it go?"
   </p>
-  <ol class="how-to">
-    <li>"Watch the nudge. The wheel never slips."</li>
-    <li>"Sketch the dot's whole journey, with any loops and sharp points."</li>
-    <li>"Roll the wheel. You get one mark for closeness, and one for loops and points."</li>
-  </ol>
+  <div class="advice">
+    if game.round.is_open() and game.round.sketch.any(ink => ink.is_too_quick) {
+      <p class="warning" role="alert">
+        <Icon name={icons.triangle_alert}/>
+        "A dashed stroke was too quick to read well. It's worth drawing again more slowly."
+      </p>
+    }
+    <ol class="how-to">
+      <li>"Watch the nudge. The wheel never slips."</li>
+      <li>"Sketch the dot's whole journey, with any loops and sharp points."</li>
+      <li>"Roll the wheel. You get one mark for closeness, and one for loops and points."</li>
+    </ol>
+  </div>
   <p class="reading" role="status">
     if @is_blank {
       "Take your time, and as many strokes as you like."

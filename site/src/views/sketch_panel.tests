@@ -1,6 +1,7 @@
+import random
 import test_tabs { BrowserTab, css, role }
 import ../page_helpers { draw, draw_through, open_game, point_at, roll }
-import ../rules/helpers { path, seen_along }
+import ../rules/helpers { Fives, breaks_the_pace, corners_after, path, seen_along }
 import ../rules/tour { levels }
 
 with test_tabs
@@ -73,27 +74,24 @@ test "a stroke by keyboard is never too quick, even one that starts off the boar
   expect tab.count(css(".ink")) == 2 and warned(tab) == (0, false)
 }
 
-// Moves are in fives, so that many are pauses, or just 20 long, or in line with the last.
-type Fives = Int where -6 <= it <= 6
-type Moves = List<(Fives, Fives)> where it.size <= 5
-
-// The rule, in whole numbers. The cosine of 30 degrees is the square root of three quarters.
-fn is_too_quick(moves: [(Fives, Fives)]) -> Bool {
-  steps = moves.filter(move => move != (0, 0)).map(((x, y)) => (5 * x, 5 * y))
-  any i in 1..steps.size {
-    ((ax, ay), (bx, by)) = (steps[i - 1], steps[i])
-    (a_squared, b_squared, dot) = (ax * ax + ay * ay, bx * bx + by * by, ax * bx + ay * by)
-    max(a_squared, b_squared) > 20 * 20 and (dot < 0 or 4 * dot * dot < 3 * a_squared * b_squared)
+test "a stroke is warned of just if it turns by over 30 degrees beside a gap of over 20" {
+  set_time_limit(120s)
+  tab = open_game()
+  var rng = random.new(1)
+  for _ in 0..40 {
+    var moves = List<(Fives, Fives)>()
+    for _ in 0..2 + rng.below(2) { moves.push((rng.below(9) - 4, rng.below(9) - 4)) }
+    draw(tab, corners_after(moves))
+    expect (moves, warned(tab))
+      == (moves, if breaks_the_pace(moves) { (1, true) } else { (0, false) })
+    tab.press("ctrl+z")
   }
 }
 
-test "any stroke is warned of just if it turns by over 30 degrees beside a gap of over 20" (
-  moves: Moves,
-) {
-  set_time_limit(120s)
-  var corners: List<(Int, Int)> = [(0, 0)]
-  for i, (x, y) in moves { corners.push((corners[i].0 + 5 * x, corners[i].1 + 5 * y)) }
-  tab = open_game()
-  draw(tab, corners)
-  expect warned(tab) == if is_too_quick(moves) { (1, true) } else { (0, false) }
+test "a warning doesn't move the board, even in a window that the panel fills" {
+  tab = open_game(address: "/?puzzle=wheel-5-1-8")
+  tab.resize(1280, 560)
+  board = tab.bounding_box(css("#board"))
+  draw(tab, [(0, 0), (90, 0), (90, 90)])
+  expect warned(tab) == (1, true) and tab.bounding_box(css("#board")) == board
 }
