@@ -101,6 +101,21 @@ test "a sketch that reaches both ends of a shuttle has them found, whatever else
   expect report.sharp_points.count(call => call.verdict == :found) == 2
 }
 
+test "on the axle's journey of 800, it takes 160 of ink to get a mark for loops and points" {
+  (length, shape) = each((20, 0), (150, 0), (159, 0), (160, 100), (170, 100))
+  expect marks_for(Puzzle(road(3, 0)), path([(-400, 0), (length - 400, 0)])).shape == shape
+}
+
+test "the ink of all the strokes counts together" {
+  strokes = [path([(-400, 0), (-315, 0)]), path([(-115, 0), (-30, 0)])]
+  expect report_on(strokes.map(stroke_along), Puzzle(road(3, 0))).marks().shape == 100
+}
+
+test "a shuttle's journey is there and back, so it takes 236 of ink" {
+  (length, shape) = each((20, 0), (235, 0), (236, 75), (590, 100))
+  expect marks_for(Puzzle(ring(2, 1, 4)), path([(-295, 0), (length - 295, 0)])).shape == shape
+}
+
 test "stars go by the weaker mark" {
   pairs = [(29, 100), (30, 0), (100, 49), (50, 50), (79, 100), (100, 79), (80, 80)]
   stars = pairs.map(((closeness, shape)) => Marks { closeness, shape }.stars())

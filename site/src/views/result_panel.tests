@@ -35,6 +35,25 @@ test "a wrong guess is told what it misplaced, missed and made up" {
   expect (bars[1].width / bars[0].width).is_near(0.16, 0.005)
 }
 
+test "a speck is told that it was too little to judge, but only after the hand-in" {
+  tab = open_game(address: "/?puzzle=road-3-0")
+  draw(tab, [(-400, 0), (-250, 0)])
+  expect not tab.screen().contains("too little")
+  roll(tab)
+  expect tab.texts(css(".mark"))[1] == "Loops and points 0 There was too little ink to judge."
+  tab.click("Try again")
+  draw(tab, [(-400, 0), (-230, 0)])
+  roll(tab)
+  expect tab.texts(css(".mark b"))[1] == "100" and not tab.screen().contains("too little")
+}
+
+test "the board gives no verdicts on a speck" {
+  tab = open_game(address: "/?puzzle=ring-2-1-4")
+  draw(tab, [(275, 0), (295, 0)])
+  roll(tab)
+  expect tab.texts(css(".mark b"))[1] == "0" and tab.count(css(".verdict")) == 0
+}
+
 test "a slow sketch gets the same marks as a quick one" {
   set_time_limit(120s)
   corners = [(-400, -60), (-200, 60), (0, -80), (160, 40)]
