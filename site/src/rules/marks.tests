@@ -1,5 +1,7 @@
 import random
-import ./helpers { all_arrangements, path, ring, road, stroke_along }
+import ./helpers {
+  all_arrangements, path, puzzles_with_reach, ring, road, seen_along, stretch_of, stroke_along,
+}
 
 fn marks_for(puzzle: Puzzle, places: [Vector]) -> Marks {
   report_on([stroke_along(places)], puzzle).marks()
@@ -114,6 +116,21 @@ test "the ink of all the strokes counts together" {
 test "a shuttle's journey is there and back, so it takes 236 of ink" {
   (length, shape) = each((20, 0), (235, 0), (236, 75), (590, 100))
   expect marks_for(Puzzle(ring(2, 1, 4)), path([(-295, 0), (length - 295, 0)])).shape == shape
+}
+
+test "in every puzzle, ink for under a fifth of the journey gets 0, and more is marked in full" {
+  set_time_limit(120s)
+  for puzzle in puzzles_with_reach(each(0..=8)) {
+    journey = seen_along(puzzle.path, 1.0, 1.0).size
+    for percent in [2, 19, 21] {
+      half = journey * percent / 200
+      pieces = [0, journey / 2].map(from => stretch_of(puzzle.path, from, from + half))
+      report = report_on(pieces.map(stroke_along), puzzle)
+      earned = if percent < 20 { 0 } else { shape_mark(report.loops + report.sharp_points) }
+      case = (puzzle.arrangement(), percent)
+      expect (case, report.marks().shape) == (case, earned)
+    }
+  }
 }
 
 test "stars go by the weaker mark" {

@@ -1,6 +1,6 @@
 // Drawing speed mustn't affect the score. These tests draw one curve at several speeds.
 import ./arrangement { Arrangement, Ratio }
-import ./helpers { puzzles_with_reach, road, seen_along, stroke_along }
+import ./helpers { puzzles_with_reach, road, seen_along, stretch_of, stroke_along }
 import ./marks { Marks, report_on }
 import ./puzzle { Puzzle }
 import ./tour { levels }
@@ -86,4 +86,11 @@ test "a trembling hand that traces any level gets full marks, however slowly it 
       report_on([stroke_along(trembling(seen_along(puzzle.path, stride, 0.1)))], puzzle).marks()
     expect (level.title, marks) == (level.title, Marks { closeness: 100, shape: 100 })
   }
+}
+
+test "a slow, trembling hand doesn't make a short stroke into enough ink" {
+  puzzle = Puzzle(road(3, 0))
+  (length, shape) = each((20, 0), (120, 0), (170, 100))
+  route = seen_along(stretch_of(puzzle.path, 0, length), each(0.1, 0.3, 1.0, 3.0), 0.1)
+  expect report_on([stroke_along(trembling(route))], puzzle).marks().shape == shape
 }
