@@ -1,6 +1,6 @@
 // Turns strokes into the lines that the player meant, so that loops and sharp points can be read
 // from them. Lifting the pen mustn't lose one, or make one up, and nor must going over the ink.
-import ./line { Line, beads_along, spacing }
+import ./line { Line, beads_along, length_of, spacing }
 import ./retracing { goes_along, is_all_over, overlap_of, passes_by, repeat_from, split_retraces }
 import ./vector { Vector, clock_hand }
 
@@ -90,6 +90,19 @@ fn steadied(path: [Vector]) -> List<Vector> {
   }
 
   kept
+}
+
+// A slow hand's trembling mustn't add to a length, so this steps over anything as small as that.
+// It stops at a place where the string goes slack for longer, since the pen turned back there.
+pub fn steady_length(path: [Vector]) -> F64 {
+  places = steadied(path) + [path.last() else return 0.0]
+  var steps: List<Vector> = [places[0]]
+  for i, place in places {
+    is_turn = places.get(i + 1) is some(next) and place.distance_to(next) > 1.5 * slack
+    if is_turn or place.distance_to(steps[steps.size - 1]) > 2.0 * slack { steps.push(place) }
+  }
+
+  length_of(steps + [places[places.size - 1]])
 }
 
 fn other_end(end: Int) -> Int { end ^ 1 }

@@ -11,6 +11,12 @@ pub fn Line.bead(self, position: Int) -> Vector {
   @beads[if @is_closed { position.floor_mod(@beads.size) } else { position }]
 }
 
+pub fn length_of(path: [Vector]) -> F64 {
+  var length = 0.0
+  for i in 1..path.size { length += path[i - 1].distance_to(path[i]) }
+  length
+}
+
 // Walks along a path as a pair of dividers would. Unlike a tape measure, they step over the
 // trembling of a slow hand.
 pub fn beads_along(path: [Vector]) -> List<Vector> {

@@ -2,8 +2,8 @@
 import json { Json }
 import ./closeness { Closeness, Percent, closeness_of }
 import ./features { features_of }
-import ./joining { lines_from }
-import ./line { Line, beads_along }
+import ./joining { lines_from, steady_length }
+import ./line { Line, beads_along, length_of }
 import ./pairing { is_near }
 import ./puzzle { Puzzle }
 import ./shape { Call, compare, shape_mark }
@@ -18,13 +18,25 @@ pub data Marks { closeness: Percent, shape: Percent }
 pub Marks is Json
 
 // The working behind the two marks.
-pub data Report { closeness: Closeness, loops: List<Call>, sharp_points: List<Call> }
+pub data Report {
+  closeness: Closeness,
+  loops: List<Call>,
+  sharp_points: List<Call>,
+  has_enough_ink: Bool,
+}
 
 pub fn lines_of(sketch: [Stroke]) -> List<Line> {
   lines_from(sketch.map(stroke => stroke.places()))
 }
 
 fn unjoined(stroke: Stroke) -> Line { Line { beads: beads_along(stroke.places()) } }
+
+// Lengths are rounded to whole units, so that exactly a fifth of a road is exactly that.
+fn ink_length(sketch: [Stroke]) -> F64 {
+  sketch.map(stroke => steady_length(stroke.places())).sum().round()
+}
+
+fn journey_length(puzzle: Puzzle) -> F64 { length_of(puzzle.path).round() }
 
 pub fn report_on(sketch: [Stroke], puzzle: Puzzle) -> Report {
   claim never uses Clock
@@ -43,6 +55,8 @@ pub fn report_on(sketch: [Stroke], puzzle: Puzzle) -> Report {
   claim result.sharp_points.count(call => call.verdict != :extra)
     == puzzle.arrangement().sharp_point_count()
 
+  claim result.has_enough_ink == (5.0 * ink_length(sketch) >= journey_length(puzzle))
+
   lines = lines_of(sketch)
   drawn = features_of(lines)
   truth = puzzle.features
@@ -56,6 +70,7 @@ pub fn report_on(sketch: [Stroke], puzzle: Puzzle) -> Report {
     closeness: closeness_of(sketch.map(unjoined), puzzle.line),
     loops: compare(truth.loops.map(it => it.middle), drawn.loops.map(it => it.middle)),
     sharp_points: compare(truth.sharp_points, tips),
+    has_enough_ink: 5.0 * ink_length(sketch) >= journey_length(puzzle),
   }
 }
 
@@ -79,9 +94,14 @@ fn with_loose_ends(sharp_points: [Vector], lines: [Line], truth: [Vector]) -> Li
 }
 
 pub fn Report.marks(self) -> Marks {
-  claim result.closeness == @closeness.mark() and result.shape == shape_mark(@loops + @sharp_points)
+  claim result.closeness == @closeness.mark()
+  claim if @has_enough_ink { result.shape == shape_mark(@loops + @sharp_points) }
 
-  Marks { closeness: @closeness.mark(), shape: shape_mark(@loops + @sharp_points) }
+  // A speck has no extras, but that mustn't earn it anything.
+  claim if not @has_enough_ink { result.shape == 0 }
+
+  shape = if @has_enough_ink { shape_mark(@loops + @sharp_points) } else { 0 }
+  Marks { closeness: @closeness.mark(), shape }
 }
 
 // A vague likeness earns one star, but more than that takes both marks.

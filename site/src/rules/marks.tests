@@ -113,6 +113,12 @@ test "the ink of all the strokes counts together" {
   expect report_on(strokes.map(stroke_along), Puzzle(road(3, 0))).marks().shape == 100
 }
 
+test "ink that goes there and back counts both ways" {
+  (back, has_enough_ink) = each((78, false), (82, true))
+  route = seen_along(path([(0, 0), (80, 0), (80 - back, 3)]), each(1.0, 6.0), 2.0)
+  expect report_on([stroke_along(route)], Puzzle(road(3, 0))).has_enough_ink == has_enough_ink
+}
+
 test "a shuttle's journey is there and back, so it takes 236 of ink" {
   (length, shape) = each((20, 0), (235, 0), (236, 75), (590, 100))
   expect marks_for(Puzzle(ring(2, 1, 4)), path([(-295, 0), (length - 295, 0)])).shape == shape

@@ -63,7 +63,9 @@ pub view Board() {
       <Ink/>
       <Trail/>
       if game.phase == :sketching { <DrawnFeatures features={game.drawn_features}/> }
-      if game.phase == :marked and game.round.report is some(report) { <Verdicts report={report}/> }
+      if game.phase == :marked and game.round.report is some(report) and report.has_enough_ink {
+        <Verdicts report={report}/>
+      }
       <Dot machine={@machine} step={game.step}/>
       if game.phase == :sketching and turtle.shown is some(nib) {
         <path

@@ -15,7 +15,8 @@ pub view Help(on.close) {
     <p>
       <strong>"Loops and points"</strong>
       " gives half the credit for drawing each one, and half for putting it near the right place. "
-      "Extras count against you. As you sketch, a circle shows each loop that's been seen, and a "
+      "Extras count against you, and with ink for less than a fifth of the journey it's 0. "
+      "As you sketch, a circle shows each loop that's been seen, and a "
       "diamond each sharp point. A loop has to cross itself, and strokes that meet are joined. "
       "Going over your own ink adds nothing, but turning back without lifting makes a sharp point."
     </p>

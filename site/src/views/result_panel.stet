@@ -25,8 +25,12 @@ pub view ResultPanel(report: Report) {
       <li>"Keeping to it: {report.closeness.accuracy}%"</li>
     </Mark>
     <Mark label="Loops and points" mark={@marks.shape}>
-      <li>"Loops: {wording.verdict_counts(report.loops)}"</li>
-      <li>"Sharp points: {wording.verdict_counts(report.sharp_points)}"</li>
+      if report.has_enough_ink {
+        <li>"Loops: {wording.verdict_counts(report.loops)}"</li>
+        <li>"Sharp points: {wording.verdict_counts(report.sharp_points)}"</li>
+      } else {
+        <li>"There was too little ink to judge."</li>
+      }
     </Mark>
     <p class="lesson">
       <strong>"It's {wording.curve_name(game.round.puzzle.arrangement())}."</strong>
