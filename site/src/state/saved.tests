@@ -1,0 +1,71 @@
+import test_tabs { BrowserTab, css, wait }
+import ../page_helpers { draw, draw_cycloid, open_game, places_of, roll }
+import ../rules/helpers { path }
+
+with test_tabs
+
+fn strokes(tab: BrowserTab) -> Int { tab.count(css(".ink")) }
+
+test "each level keeps its sketch, and so does a surprise, even after a reload" {
+  set_time_limit(120s)
+  tab = open_game()
+  draw(tab, [(0, 0), (90, 0)])
+  draw(tab, [(0, 50), (90, 50)])
+  tab.click("4. A train wheel's flange")
+  expect strokes(tab) == 0
+  draw(tab, [(0, 100), (90, 100)])
+  tab.click("Surprise me")
+  draw(tab, [(0, 150), (90, 150)])
+  tab.reload()
+  expect places_of(tab, ".ink") == path([(0, 150), (90, 150)])
+  tab.click("4. A train wheel's flange")
+  expect places_of(tab, ".ink") == path([(0, 100), (90, 100)])
+  tab.click("1. A spot on a tire")
+  expect strokes(tab) == 2
+  tab.click("Undo")
+  expect places_of(tab, ".ink") == path([(0, 0), (90, 0)])
+  tab.reload()
+  expect places_of(tab, ".ink") == path([(0, 0), (90, 0)])
+}
+
+test "a sketch isn't kept once it's handed in, or cleared" {
+  set_time_limit(120s)
+  tab = open_game()
+  draw_cycloid(tab)
+  tab.click("Roll the wheel")
+  wait(1s)
+  tab.reload()
+  tab.click("1. A spot on a tire, 3 stars")
+  expect strokes(tab) == 0
+  tab.click("2. The axle")
+  draw(tab, [(0, 0), (90, 0)])
+  tab.click("Clear")
+  tab.click("3. A reflector on a spoke")
+  tab.click("2. The axle")
+  expect strokes(tab) == 0
+}
+
+test "a kept sketch outlasts the page, with its warning and the marks that it would have earned" {
+  set_time_limit(120s)
+  tab = open_game()
+  corners = [(-400, -60), (-200, 60), (0, -80), (160, 40)]
+  draw(tab, corners)
+  roll(tab)
+  marks = tab.texts(css(".mark"))
+  tab.click("Try again")
+  expect strokes(tab) == 0
+  draw(tab, corners)
+  tab.close()
+  later = open_game(address: "/?puzzle=road-2-4")
+  expect later.count(css(".ink.too-quick")) == 1 and later.is_visible(css(".warning"))
+  roll(later)
+  expect later.texts(css(".mark")) == marks
+}
+
+// A whole sketch by keyboard can be one stroke.
+test "a stroke that's still being drawn by keyboard outlasts a reload" {
+  tab = open_game()
+  for _ in 0..3 { tab.press_in(css("#board"), "up") }
+  tab.reload()
+  expect strokes(tab) == 1 and places_of(tab, ".ink") == path([(-400, -64), (-370, -64)])
+}
