@@ -1,3 +1,4 @@
+import random
 import test_tabs { BrowserTab, css, wait }
 import ../page_helpers { draw, draw_cycloid, open_game, places_of, roll }
 import ../rules/helpers { path }
@@ -68,4 +69,49 @@ test "a stroke that's still being drawn by keyboard outlasts a reload" {
   for _ in 0..3 { tab.press_in(css("#board"), "up") }
   tab.reload()
   expect strokes(tab) == 1 and places_of(tab, ".ink") == path([(-400, -64), (-370, -64)])
+}
+
+// The first two are levels. The third is the second in other sizes, which makes it another puzzle.
+const codes: List<Text> = ["road-2-4", "ring-2-1-4", "ring-4-2-4", "road-2-0"]
+
+// A stroke is known by how far down the board it is.
+fn heights(tab: BrowserTab) -> List<Int> {
+  List.filled_by(strokes(tab), i => {
+    places_of(tab, "#board > :nth-child({i + 1} of .ink)")[0].y.to_int_clamped()
+  })
+}
+
+test "however the player comes and goes, the board has just what was left on that puzzle" {
+  set_time_limit(120s)
+  var rng = random.new(each(1, 2, 3))
+  var kept: List<List<Int>> = List.filled(codes.size, [])
+  var at = 0
+  tab = open_game()
+  for step in 0..40 {
+    match rng.below(10) {
+      0..=3 => {
+        draw(tab, [(0, step), (90, step)])
+        kept[at].push(step)
+        if at >= 2 { kept[5 - at].clear() }
+      }
+      4 => if kept[at].pop() is not none { tab.click("Undo") }
+      5 => if not kept[at].is_empty() {
+        roll(tab)
+        kept[at].clear()
+        if rng.chance(0.5) { tab.click("Try again") } else { tab.visit("/?puzzle={codes[at]}") }
+      }
+      6 => {
+        at = rng.below(2)
+        tab.click(
+          css(if at == 0 { "[data-tip='A spot on a tire']" } else { "[data-tip='Two to one']" })
+        )
+      }
+      else => {
+        at = rng.below(codes.size)
+        tab.visit("/?puzzle={codes[at]}")
+      }
+    }
+
+    expect (step, heights(tab)) == (step, kept[at])
+  }
 }
