@@ -5,12 +5,14 @@ import ./pace { Ink }
 import ./puzzle { Puzzle }
 import ./stroke { Stroke }
 
+const undo_steps = 100
+
 pub type Edit = add(Ink) | clear | undo | redo
 
 pub type Round {
   pub readonly puzzle: Puzzle,
   pub readonly sketch: List<Ink> = [],
-  pub readonly history: undo.History<List<Ink>> = undo.History<List<Ink>>.new(max_steps: 100),
+  pub readonly history: undo.History<List<Ink>>,
   pub readonly report: Report? = none,
 }
   // The marks are always those of the sketch that's on the board, however quick it was.
@@ -18,7 +20,18 @@ pub type Round {
 
 pub fn strokes_of(sketch: [Ink]) -> List<Stroke> { sketch.map(ink => ink.stroke) }
 
-pub fn Round.new(take puzzle: Puzzle) -> Round { Round { puzzle } }
+// A sketch that was kept is drawn again, so that Undo can take off each of its strokes.
+pub fn Round.new(take puzzle: Puzzle, kept: [Ink]) -> Round {
+  claim result.is_open() and identical(result.puzzle, old puzzle) and result.sketch == kept
+
+  var round = Round {
+    puzzle,
+    history: undo.History<List<Ink>>.new(max_steps: undo_steps + kept.size),
+  }
+
+  for ink in kept { round.apply(:add(ink)) }
+  round
+}
 
 pub fn Round.is_open(self) -> Bool { @report is none }
 

@@ -2,6 +2,7 @@
 //
 // Drawing speed mustn't affect the score. A stroke keeps no times, but a slow pen also reports more
 // places along the same line than a quick one. So a stroke keeps only the places where it bends.
+import json { Json }
 import ./vector { Vector }
 
 // The board is far smaller than this, but a pen that's held down can be dragged off it.
@@ -27,6 +28,7 @@ fn Point.is_between(self, from: Point, to: Point) -> Bool {
 
 // The bends begin with the place where the pen went down, once the tip has moved from there.
 pub type Stroke { bends: List<Point> = [], pub readonly tip: Point }
+pub Stroke is Json
 
 pub fn Stroke.new(start: Point) -> Stroke { Stroke { tip: start } }
 

@@ -17,7 +17,7 @@ pub live next_level: Int? = match @level_index {
 pub live is_tour_over = @level_index is not none and @next_level is none
 
 pub fn play_level(index: Int) {
-  // A stray click on the current level mustn't wipe the sketch.
+  // A stray click on the current level mustn't start its round over.
   if @level_index != index { game.start(levels[index].puzzle()) }
 }
 

@@ -11,7 +11,7 @@ import ./pen
 import ./saved
 import ./turtle
 
-pub var round = Round(opening_puzzle())
+pub var round = resumed(opening_puzzle())
 
 // Where the wheel is, and how much of the true curve shows.
 pub var step = 0
@@ -35,7 +35,14 @@ pub live drawn_features = features_of(lines_of(strokes_of(@round.sketch)))
 
 pub fn change_sketch(change: Edit) {
   pen.lift()
+  before = @round.sketch.size
   @round.apply(change)
+
+  // An edit that does nothing mustn't replace what another tab has kept.
+  if @round.sketch.size != before {
+    saved.keep_sketch(@round.puzzle.arrangement(), @round.sketch)
+  }
+
   if change is not :add(_) { turtle.put_away() }
 }
 
@@ -57,19 +64,21 @@ fn opening_puzzle() -> Puzzle {
   address.linked_puzzle() else tour.levels[saved.progress.first_unplayed() else 0].puzzle()
 }
 
-pub fn start(take puzzle: Puzzle) {
+fn resumed(take puzzle: Puzzle) -> Round { Round(puzzle, saved.sketch_for(puzzle.arrangement())) }
+
+pub fn start(take puzzle: Puzzle, is_blank: Bool = false) {
   roll_to_end.stop()
   pen.lift()
   turtle.put_away()
   address.follow(puzzle.arrangement())
-  @round = Round(puzzle)
+  @round = if is_blank { Round(puzzle, []) } else { resumed(puzzle) }
   @step = 0
   @traced_step = 0
   Window.scroll_into_view("board")
   nudge(500ms)
 }
 
-pub fn try_again() { start(@round.puzzle) }
+pub fn try_again() { start(@round.puzzle, is_blank: true) }
 
 pub fn hand_in() {
   pen.lift()
@@ -77,6 +86,7 @@ pub fn hand_in() {
   @round.hand_in()
   report = @round.report else return
   @progress_before = saved.progress
+  saved.keep_sketch(@round.puzzle.arrangement(), [])
   saved.record(@round.puzzle.arrangement(), report.marks())
   nudge.stop()
   roll_to_end()

@@ -35,3 +35,11 @@ pub fn lift() {
   is_too_quick = pace.is_too_quick and holder != :keyboard
   if stroke.has_moved() { game.change_sketch(:add(Ink { stroke, is_too_quick })) }
 }
+
+// A keyboard's stroke stays open between keys, and would be lost with the page.
+task lift_on_leaving {
+  loop {
+    await Window.wait_for(["pagehide", "visibilitychange"])
+    lift()
+  }
+}

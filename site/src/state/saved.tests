@@ -115,3 +115,57 @@ test "however the player comes and goes, the board has just what was left on tha
     expect (step, heights(tab)) == (step, kept[at])
   }
 }
+
+test "with storage full, a sketch lasts while the page does, and the game plays on" {
+  tab = open_game()
+  tab.set_storage_full(true)
+  draw(tab, [(0, 0), (90, 0)])
+  tab.click("2. The axle")
+  draw(tab, [(-400, 0), (400, 0)])
+  roll(tab)
+  expect tab.texts(css(".mark b")) == ["100", "100"]
+  tab.click("1. A spot on a tire")
+  expect heights(tab) == [0]
+}
+
+test "damaged sketches leave the board blank, and new ones are kept" {
+  set_time_limit(120s)
+  tab = open_game()
+  draw(tab, [(0, 0), (90, 0)])
+  good = tab.stored(:local, "sketches") else panic("it wasn't stored")
+  for damaged in [good.first_bytes(good.size / 2), good.replace("90", "90000"), "", "[null]"] {
+    tab.store(:local, "sketches", damaged)
+    tab.reload()
+    expect strokes(tab) == 0
+    draw(tab, [(0, 50), (90, 50)])
+    tab.reload()
+    expect heights(tab) == [50]
+  }
+}
+
+test "two tabs keep their own sketches, and one that draws nothing loses nothing" {
+  set_time_limit(120s)
+  (first, second, idle) = (open_game(), open_game(address: "/?puzzle=road-3-0"), open_game())
+  for y in [10, 20] {
+    draw(first, [(0, y), (90, y)])
+    draw(second, [(0, -y), (90, -y)])
+  }
+
+  idle.press("ctrl+z")
+  idle.click("2. The axle")
+  expect heights(idle) == [-10, -20]
+  idle.click("1. A spot on a tire")
+  expect heights(idle) == [10, 20]
+}
+
+test "a puzzle that's built again has its sketch, though another was looked at in between" {
+  tab = open_game()
+  tab.click("Build your own")
+  tab.click("Play it")
+  draw(tab, [(0, 30), (90, 30)])
+  tab.click("Surprise me")
+  expect strokes(tab) == 0
+  tab.click("Build your own")
+  tab.click("Play it")
+  expect heights(tab) == [30]
+}

@@ -25,6 +25,11 @@ pub view Help(on.close) {
       " takes a closeness of 30. Two take 50 in both marks, and three take 80 in both."
     </p>
     <p>
+      <strong>"An unfinished sketch"</strong>
+      " is kept until you roll the wheel: one for each level, and one for the last other puzzle "
+      "that you drew on."
+    </p>
+    <p>
       <strong>"To draw by keyboard,"</strong>
       " tab to the board. " <kbd>"↑"</kbd> " draws ahead, " <kbd>"←"</kbd> " and " <kbd>"→"</kbd>
       " steer, "
