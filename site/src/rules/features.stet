@@ -44,7 +44,9 @@ pub fn features_of(lines: [Line]) -> Features {
 
 // Counts the beads of a stretch that go over neither their own line's earlier beads nor the others.
 fn fresh_beads(start: Int, size: Int, line: Line, others: [Line]) -> Int {
-  earlier = line.beads[max(start + size - line.beads.size, 0)..max(start, 0)]
+  // On a closed line, the stretch may run on over the first beads, or even all the way around.
+  before = max(start, 0)
+  earlier = line.beads[(start + size - line.beads.size).clamp(0, before)..before]
   List.filled_by(size, i => line.bead(start + i)).count(bead => {
     not is_over(bead, earlier) and not others.any(other => is_over(bead, other.beads))
   })

@@ -114,3 +114,17 @@ test "a circle by itself is no loop, however often the pen goes around it" {
 
   expect counts([spiral]) == (0, 0)
 }
+
+// Its ends are trimmed until it closes with 11 beads, which is less than a sharp point is read
+// from.
+test "a scribble that closes into a tiny line can be read" {
+  expect counts([path([(15, 62), (65, 65), (66, 82), (34, 24), (8, 29)])]) == (0, 1)
+}
+
+type Cramped = Int where 0 <= it <= 60
+
+test "any cramped scribble can be read" (strokes: List<List<(Cramped, Cramped)>>) {
+  paths = strokes.map(corners => path(corners.map(((x, y)) => (Int(x), Int(y)))))
+  features = features_of(lines_from(paths))
+  expect features.sharp_points.size <= lines_from(paths).sum(line => line.beads.size)
+}
