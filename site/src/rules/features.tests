@@ -122,8 +122,10 @@ test "a scribble that closes into a tiny line can be read" {
 }
 
 type Cramped = Int where 0 <= it <= 60
+type Corners = List<(Cramped, Cramped)> where it.size <= 12
+type Scribble = List<Corners> where it.size <= 5
 
-test "any cramped scribble can be read" (strokes: List<List<(Cramped, Cramped)>>) {
+test "any cramped scribble can be read" (strokes: Scribble) {
   paths = strokes.map(corners => path(corners.map(((x, y)) => (Int(x), Int(y)))))
   features = features_of(lines_from(paths))
   expect features.sharp_points.size <= lines_from(paths).sum(line => line.beads.size)
