@@ -36,25 +36,31 @@ pub fn Design.arrangement(self) -> Arrangement? {
   if track.has_room() { Arrangement { track, reach: @reach } } else { none }
 }
 
-// Tries designs at random, and discards them until one is both fair and new.
-pub fn deal(seed: Int, last: Arrangement) -> Puzzle {
-  claim result.arrangement() != last and not result.arrangement().is_like(last)
+pub fn deal(seed: Int, avoided: [Arrangement]) -> Puzzle {
+  claim not avoided.has(result.arrangement())
+  claim every other in avoided { not result.arrangement().is_like(other) }
 
-  // A level would put the player back on the tour.
+  // A level would put the player back on the tour, and one in other sizes is no surprise.
   claim tour.index_of(result.arrangement()) is none
+  claim not tour.has_one_like(result.arrangement())
 
   var rng = random.new(seed)
+  random_puzzle(edit rng, Kind.all, avoided)
+}
+
+// Tries designs at random, and discards them until one is both fair and new.
+pub fn random_puzzle(edit rng: random.Rng, kinds: [Kind], avoided: [Arrangement]) -> Puzzle {
   loop {
-    arrangement = random_design(edit rng).arrangement() else continue
-    if arrangement.is_like(last) or tour.index_of(arrangement) is not none { continue }
+    arrangement = random_design(edit rng, kinds).arrangement() else continue
+    if tour.has_one_like(arrangement) or avoided.any(it => arrangement.is_like(it)) { continue }
     return Puzzle(arrangement) catch _ { continue }
   }
 }
 
 // Only a dot on the rim makes sharp points, so that comes up more than its share.
-fn random_design(edit rng: random.Rng) -> Design {
+fn random_design(edit rng: random.Rng, kinds: [Kind]) -> Design {
   Design {
-    kind: Kind.all[rng.below(Kind.all.size)],
+    kind: kinds[rng.below(kinds.size)],
     turns: 2 + rng.below(3),
     hills: 1 + rng.below(3),
     ratio: Ratio { track: 1 + rng.below(largest_size), wheel: 1 + rng.below(3) },

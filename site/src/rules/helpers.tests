@@ -43,6 +43,20 @@ pub fn ring(track: CircleSize, wheel: CircleSize, reach: Reach) -> Arrangement {
   Arrangement { track: :ring(Ratio { track, wheel }), reach }
 }
 
+// Two puzzles are like each other if this makes them the same.
+pub fn in_lowest_terms(arrangement: Arrangement) -> Arrangement {
+  sizes = arrangement.track.ratio() else return arrangement
+  common = sizes.track.gcd(sizes.wheel)
+  ratio = Ratio { track: sizes.track / common, wheel: sizes.wheel / common }
+  track: Track = match arrangement.track {
+    :ring(_) => :ring(ratio)
+    :wheel(_) => :wheel(ratio)
+    else => :peg(ratio)
+  }
+
+  Arrangement { track, reach: arrangement.reach }
+}
+
 pub fn stroke_along(places: [Vector]) -> Stroke {
   var stroke = Stroke(Point.nearest(places[0]))
   for place in places { stroke = stroke.extended_to(Point.nearest(place)) }

@@ -29,6 +29,10 @@ pub fn index_of(arrangement: Arrangement) -> Int? {
   levels.find_where(it => it.arrangement == arrangement)
 }
 
+pub fn has_one_like(arrangement: Arrangement) -> Bool {
+  levels.any(it => arrangement.is_like(it.arrangement))
+}
+
 fn level(title: Str, track: Track, reach: Reach, lesson: Str) -> Level {
   Level { title, arrangement: Arrangement { track, reach }, lesson }
 }

@@ -22,7 +22,7 @@ pub fn play_level(index: Int) {
 }
 
 pub fn play_surprise() {
-  game.start(deal(Random.below(Int.max_value()), game.round.puzzle.arrangement()))
+  game.start(deal(Random.below(Int.max_value()), [game.round.puzzle.arrangement()]))
 }
 
 pub fn play_next() {
