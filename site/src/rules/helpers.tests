@@ -1,4 +1,6 @@
 import ./arrangement { Arrangement, CircleSize, Ratio, Reach, Track, Turns }
+import ./lineup { Lineup }
+import ./link { read_code }
 import ./puzzle { Puzzle }
 import ./stroke { Point, Stroke }
 import ./vector { Vector }
@@ -42,6 +44,12 @@ pub fn road(turns: Turns, reach: Reach) -> Arrangement {
 pub fn ring(track: CircleSize, wheel: CircleSize, reach: Reach) -> Arrangement {
   Arrangement { track: :ring(Ratio { track, wheel }), reach }
 }
+
+pub const codes_a = "road-3-4,hills-2-2-2,ring-5-1-7,wheel-3-1-4,peg-2-3-2"
+
+pub fn lineup_of(codes: Str) -> Lineup { codes.split(',').list().filter_map(read_code) }
+
+pub fn lineup_a() -> Lineup { lineup_of(codes_a) }
 
 // Two puzzles are like each other if this makes them the same.
 pub fn in_lowest_terms(arrangement: Arrangement) -> Arrangement {
