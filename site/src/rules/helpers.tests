@@ -1,6 +1,6 @@
 import ./arrangement { Arrangement, CircleSize, Ratio, Reach, Track, Turns }
 import ./lineup { Lineup }
-import ./link { read_code }
+import ./link { read_lineup }
 import ./puzzle { Puzzle }
 import ./stroke { Point, Stroke }
 import ./vector { Vector }
@@ -47,7 +47,7 @@ pub fn ring(track: CircleSize, wheel: CircleSize, reach: Reach) -> Arrangement {
 
 pub const codes_a = "road-3-4,hills-2-2-2,ring-5-1-7,wheel-3-1-4,peg-2-3-2"
 
-pub fn lineup_of(codes: Str) -> Lineup { codes.split(',').list().filter_map(read_code) }
+pub fn lineup_of(codes: Str) -> Lineup { read_lineup(codes) else panic("they aren't five codes") }
 
 pub fn lineup_a() -> Lineup { lineup_of(codes_a) }
 

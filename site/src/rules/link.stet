@@ -1,6 +1,11 @@
-// The short code that names an arrangement in a link, such as "ring-5-2-4".
+// The short code that names an arrangement in a link, such as "ring-5-2-4", and the lists of codes
+// and of marks in a challenge's link.
 import ./arrangement { Arrangement, CircleSize, HillCount, Ratio, Reach, Turns }
+import ./closeness { Percent }
 import ./design { Design, Kind }
+import ./lineup { Lineup }
+import ./marks { Marks }
+import ./scorecard { Scorecard }
 
 pub fn code_for(arrangement: Arrangement) -> Text {
   track = match arrangement.track {
@@ -37,3 +42,27 @@ pub fn read_code(code: Str) -> Arrangement? {
 
   design.arrangement()
 }
+
+pub fn codes_for(lineup: Lineup) -> Text { lineup.map(code_for).join(",") }
+
+pub fn read_lineup(codes: Str) -> Lineup? {
+  var arrangements = List<Arrangement>()
+  for code in codes.split(',') { arrangements.push(try read_code(code)) }
+  Lineup.of(arrangements)
+}
+
+pub fn pairs_for(scorecard: Scorecard) -> Text {
+  scorecard.map(marks => "{marks.closeness}-{marks.shape}").join(",")
+}
+
+pub fn read_scorecard(pairs: Str) -> Scorecard? {
+  var marks = List<Marks>()
+  for pair in pairs.split(',') {
+    (closeness, shape) = pair.cut('-')
+    marks.push(Marks { closeness: try read_mark(closeness), shape: try read_mark(try shape) })
+  }
+
+  Scorecard.of(marks)
+}
+
+fn read_mark(digits: Str) -> Percent? { Percent.of(try digits.parse_digits(10)) }
