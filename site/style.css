@@ -163,6 +163,7 @@ main { display: grid; grid-template-columns: minmax(0, 1fr) 21.5rem; gap: 22px; 
 
 .question { font-size: 1.1rem; line-height: 1.5; }
 .question strong { color: var(--lamp); }
+.one-go { color: var(--nearly); }
 .how-to { margin: 0; padding: 16px 0 0 1.4em; border-top: 1px solid var(--edge); color: var(--faint); }
 .how-to li + li { margin-top: 10px; }
 .how-to li::marker { color: var(--lamp); }

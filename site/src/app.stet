@@ -1,8 +1,11 @@
 // Where the Dot Goes: sketch the path of a dot on a rolling wheel, and then watch the real one.
 import widgets/toasts
 import widgets/tooltips
+import ./rules/lineup { lineup_size }
 import ./rules/marks { most_stars }
+import ./rules/scorecard { totals_of }
 import ./rules/tour { levels }
+import ./state/challenge
 import ./state/commands
 import ./state/course
 import ./state/game
@@ -28,17 +31,7 @@ view Page() {
 view Panel() {
   <div class="panel" tabindex="-1">
     <hgroup>
-      <p class="kicker">
-        <span>
-          if course.level_index is some(index) {
-            "Puzzle {index + 1} of {levels.size}"
-          } else {
-            "Free play"
-          }
-        </span>
-        <span>"{game.shown_progress.stars()} of {most_stars * levels.size} stars"</span>
-      </p>
-      <h2>{course.level?.title else "Off the tour"}</h2>
+      if challenge.is_on { <ChallengeTitle/> } else { <Title/> }
     </hgroup>
     if game.phase == :marked and game.round.report is some(report) {
       <ResultPanel report={report}/>
@@ -46,4 +39,31 @@ view Panel() {
       <SketchPanel/>
     }
   </div>
+}
+
+view Title() {
+  <p class="kicker">
+    <span>
+      if course.level_index is some(index) {
+        "Puzzle {index + 1} of {levels.size}"
+      } else {
+        "Free play"
+      }
+    </span>
+    <span>"{game.shown_progress.stars()} of {most_stars * levels.size} stars"</span>
+  </p>
+  <h2>{course.level?.title else "Off the tour"}</h2>
+}
+
+view ChallengeTitle() {
+  played = challenge.current else return
+  index = challenge.index else return
+
+  <p class="kicker">
+    <span>"Puzzle {index + 1} of {lineup_size}"</span>
+    <span>
+      "{totals_of(challenge.shown_marks(played)).stars} of {most_stars * lineup_size} stars"
+    </span>
+  </p>
+  <h2>"Challenge"</h2>
 }

@@ -1,6 +1,7 @@
 import math { tau }
 import test_tabs { BrowserTab, css, open_blank_tab }
-import ./rules/helpers { path }
+import ./rules/helpers { codes_a, lineup_a, path, seen_along }
+import ./rules/puzzle { Puzzle }
 import ./rules/vector { Vector }
 
 // Fewer frames make the long rolls quick to test.
@@ -52,4 +53,23 @@ pub fn draw_cycloid(tab: BrowserTab) {
 pub fn roll(tab: BrowserTab) {
   tab.click("Roll the wheel")
   tab.click("Skip to the end")
+}
+
+pub const link_a = "/?challenge={codes_a}"
+
+pub fn kicker(tab: BrowserTab) -> List<Text> { tab.texts(css(".kicker span")) }
+
+pub fn marks_on(tab: BrowserTab) -> List<Text> { tab.texts(css(".mark b")) }
+
+// Follows the true curve of one of link A's puzzles.
+pub fn draw_trace(tab: BrowserTab, index: Int) {
+  puzzle = Puzzle(lineup_a()[index]) catch _ { panic("link A is unfair") }
+  draw_through(tab, seen_along(puzzle.path, 6.0, 6.0))
+}
+
+// This is far from every curve of link A.
+pub fn draw_speck(tab: BrowserTab) {
+  is_closed = tab.count(css(".stage.closed")) > 0
+  (x, y) = if is_closed { (-310, -310) } else { (-470, -225) }
+  draw(tab, [(x, y), (x + 20, y)])
 }

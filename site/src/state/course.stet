@@ -1,6 +1,7 @@
 // Which puzzle is being played, and which comes next.
 import ../rules/design { deal }
 import ../rules/tour { levels }
+import ./challenge
 import ./game
 import ./saved
 
@@ -26,5 +27,11 @@ pub fn play_surprise() {
 }
 
 pub fn play_next() {
-  if @next_level is some(index) { play_level(index) } else { play_surprise() }
+  if challenge.is_on {
+    challenge.go_on()
+  } else if @next_level is some(index) {
+    play_level(index)
+  } else {
+    play_surprise()
+  }
 }

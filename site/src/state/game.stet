@@ -1,5 +1,6 @@
 // The round that's being played, and the rolling of its wheel.
 import math { pi }
+import ../rules/challenges { Go }
 import ../rules/features { features_of }
 import ../rules/marks { lines_of }
 import ../rules/progress { Progress }
@@ -7,6 +8,7 @@ import ../rules/puzzle { Puzzle }
 import ../rules/round { Edit, Round, strokes_of }
 import ../rules/tour
 import ./address
+import ./challenge
 import ./pen
 import ./saved
 import ./turtle
@@ -39,7 +41,7 @@ pub fn change_sketch(change: Edit) {
   @round.apply(change)
 
   // An edit that does nothing mustn't replace what another tab has kept.
-  if @round.sketch.size != before {
+  if @round.sketch.size != before and not challenge.is_on {
     saved.keep_sketch(@round.puzzle.arrangement(), @round.sketch)
   }
 
@@ -67,15 +69,22 @@ fn opening_puzzle() -> Puzzle {
 fn resumed(take puzzle: Puzzle) -> Round { Round(puzzle, saved.sketch_for(puzzle.arrangement())) }
 
 pub fn start(take puzzle: Puzzle, is_blank: Bool = false) {
-  roll_to_end.stop()
   pen.lift()
-  turtle.put_away()
+  challenge.leave()
   address.follow(puzzle.arrangement())
-  @round = if is_blank { Round(puzzle, []) } else { resumed(puzzle) }
+  put_on_board(if is_blank { Round(puzzle, []) } else { resumed(puzzle) })
+}
+
+// A round that has been handed in is shown with its wheel stopped.
+pub fn put_on_board(take next: Round) {
+  roll_to_end.stop()
+  nudge.stop()
+  turtle.put_away()
+  @round = next
   @step = 0
   @traced_step = 0
   Window.scroll_into_view("board")
-  nudge(500ms)
+  if @round.is_open() { nudge(500ms) } else { skip_to_end() }
 }
 
 pub fn try_again() { start(@round.puzzle, is_blank: true) }
@@ -86,8 +95,13 @@ pub fn hand_in() {
   @round.hand_in()
   report = @round.report else return
   @progress_before = saved.progress
-  saved.keep_sketch(@round.puzzle.arrangement(), [])
-  saved.record(@round.puzzle.arrangement(), report.marks())
+  if challenge.is_on {
+    if not challenge.hand_in(Go { sketch: @round.sketch, marks: report.marks() }) { return }
+  } else {
+    saved.keep_sketch(@round.puzzle.arrangement(), [])
+    saved.record(@round.puzzle.arrangement(), report.marks())
+  }
+
   nudge.stop()
   roll_to_end()
 }
@@ -108,7 +122,9 @@ pub action roll_to_end() {
   await roll_to(@track.last_step(), 3s + 6ms * @round.puzzle.line.beads.size)
 }
 
-task first_nudge { nudge(500ms) }
+task first_nudge {
+  if @round.is_open() { nudge(500ms) }
+}
 
 // Rolls a little way and back again, which leaves the very beginning of the curve.
 pub action nudge(delay: Duration) {

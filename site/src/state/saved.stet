@@ -1,10 +1,13 @@
 // What the browser remembers between visits.
 import storage
 import ../rules/arrangement { Arrangement }
+import ../rules/challenges { Challenge, Challenges }
 import ../rules/drafts { Drafts }
+import ../rules/lineup { Lineup }
 import ../rules/marks { Marks }
 import ../rules/pace { Ink }
 import ../rules/progress { Progress }
+import ../rules/scorecard { Scorecard }
 import ../rules/tour
 
 live slot = storage.slot("progress", Progress {})
@@ -24,3 +27,13 @@ pub fn sketch_for(arrangement: Arrangement) -> List<Ink> { @drafts.value.sketch_
 pub fn keep_sketch(arrangement: Arrangement, sketch: List<Ink>) {
   @drafts.change(it => it.keep(arrangement, sketch))
 }
+
+live shelf = storage.slot("challenges", Challenges())
+pub live challenges = @shelf.value
+
+pub fn open_challenge(lineup: Lineup, friend: Scorecard?) {
+  @shelf.change(it => it.open(lineup, friend))
+}
+
+// This goes by what's stored now, even if this tab hasn't heard of another's hand-in.
+pub fn record_go(played: Challenge) -> Bool { @shelf.change(it => it.record(played)) }

@@ -2,6 +2,7 @@
 import icons { Icon }
 import ../rules/marks { Marks, Report }
 import ../rules/wording
+import ../state/challenge
 import ../state/course
 import ../state/game
 import ./stars { Stars }
@@ -19,6 +20,12 @@ pub view ResultPanel(report: Report) {
   live marks = report.marks()
 
   <section class="result" tabindex="-1" autofocus aria-label="Your marks">
+    if challenge.was_late {
+      <p class="warning" role="alert">
+        <Icon name={icons.triangle_alert}/>
+        "This puzzle was already handed in, in another tab. Here's the go that counts."
+      </p>
+    }
     <p class="headline"><Stars count={@marks.stars()}/>{comment_on(@marks)}</p>
     <Mark label="Closeness" mark={@marks.closeness}>
       <li>"Covering the curve: {report.closeness.coverage}%"</li>
@@ -44,7 +51,7 @@ pub view ResultPanel(report: Report) {
   </section>
   <Replay/>
   <div class="actions">
-    <button on.click={game.try_again()}>"Try again"</button>
+    if not challenge.is_on { <button on.click={game.try_again()}>"Try again"</button> }
     <button class="primary" on.click={course.play_next()}>
       "Next"<Icon name={icons.arrow_right}/>
     </button>

@@ -1,6 +1,7 @@
 // What's beside the board while the player sketches: the question, and the tools.
 import icons { Icon }
 import ../rules/wording
+import ../state/challenge
 import ../state/game
 
 pub view SketchPanel() {
@@ -12,6 +13,9 @@ pub view SketchPanel() {
     <strong>{wording.dot_position(@arrangement.reach)}</strong>
     ". Where does it go?"
   </p>
+  if challenge.is_on {
+    <p class="one-go">"You get one go. There's no Try again once you roll the wheel."</p>
+  }
   <div class="advice">
     if game.round.is_open() and game.round.sketch.any(ink => ink.is_too_quick) {
       <p class="warning" role="alert">

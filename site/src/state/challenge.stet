@@ -1,0 +1,98 @@
+// The challenge that's being played, if there is one.
+import widgets/toasts
+import ../rules/challenges { Challenge, Go }
+import ../rules/lineup { Lineup, is_fair, lineup_size }
+import ../rules/marks { Marks }
+import ../rules/puzzle { Puzzle }
+import ../rules/round { Round }
+import ./address
+import ./game
+import ./pen
+import ./saved
+
+data Visit {
+  own: Challenge,          // This tab's copy, from when the puzzle came up or was handed in.
+  index: Int,              // Which puzzle is on the board.
+  was_late: Bool = false,  // Whether another tab's hand-in came before this one's.
+}
+
+var visit: Visit? = none
+
+pub live is_on = @visit is not none
+pub live current = @visit.map(it => saved.challenges.latest(it.own))
+pub live index = @visit?.index
+pub live was_late = @visit?.was_late else false
+
+// The board has the go that counts, or else it's open on the first puzzle that has none.
+tested claim if @visit is some(it) {
+  game.round.puzzle.arrangement() == it.own.lineup[it.index] and match game.round.report {
+    some(report) => it.own.goes.get(it.index) is some(go)
+      and go.sketch == game.round.sketch
+      and go.marks == report.marks()
+    none => it.own.next_index() == it.index
+  }
+}
+
+// A go counts from the hand-in, but its marks don't show until the wheel has stopped.
+pub fn shown_marks(kept: Challenge) -> List<Marks> {
+  marks = kept.marks()
+  if @visit is some(it) and it.own.lineup == kept.lineup and game.phase != :marked {
+    return marks[..min(it.index, marks.size)]
+  }
+
+  marks
+}
+
+task open_link {
+  if not address.is_challenge() { return }
+  if address.linked_lineup() is some(lineup) and is_fair(lineup) {
+    open(lineup)
+  } else {
+    toasts.show(
+      "That link isn't a challenge that can be played, so here's the tour.",
+      kind: :warning,
+    )
+  }
+}
+
+// Starts a fair challenge, or returns to it.
+fn open(lineup: Lineup) {
+  pen.lift()
+  saved.open_challenge(lineup, none)
+  resume(saved.challenges.latest(Challenge { lineup }))
+}
+
+pub fn go_on() {
+  if @current is some(own) { resume(copy own) }
+}
+
+pub fn leave() { @visit = none }
+
+fn resume(own: Challenge) {
+  show(Visit { own, index: own.next_index() else lineup_size - 1 })
+}
+
+fn show(next: Visit) {
+  puzzle = Puzzle(next.own.lineup[next.index]) catch _ { panic("an unfair challenge was opened") }
+  go: read Go? = next.own.goes.get(next.index)
+  var round = Round(puzzle, go?.sketch else [])
+  if go is not none { round.hand_in() }
+  @visit = next
+  address.follow_challenge(next.own.lineup)
+  game.put_on_board(round)
+}
+
+// Returns false if another tab's go came first, and puts that one on the board.
+pub fn hand_in(go: Go) -> Bool {
+  before = @visit else panic("no challenge is being played")
+  played = Challenge { ..before.own, goes: before.own.goes + [go] }
+  is_first = saved.record_go(played)
+  after = Visit {
+    own: saved.challenges.latest(played),
+    index: before.index,
+    was_late: not is_first,
+  }
+
+  if is_first { @visit = after } else { show(after) }
+  is_first
+}
