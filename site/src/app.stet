@@ -57,7 +57,7 @@ view Title() {
 
 view ChallengeTitle() {
   played = challenge.current else return
-  index = challenge.index else return
+  index = challenge.turn?.index else return
 
   <p class="kicker">
     <span>"Puzzle {index + 1} of {lineup_size}"</span>

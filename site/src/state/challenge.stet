@@ -1,5 +1,6 @@
 // The challenge that's being played, if there is one.
 import widgets/toasts
+import ../rules/challenge_drafts { Turn }
 import ../rules/challenges { Challenge, Go }
 import ../rules/lineup { Lineup, is_fair, lineup_size }
 import ../rules/marks { Marks }
@@ -16,11 +17,13 @@ data Visit {
   was_late: Bool = false,  // Whether another tab's hand-in came before this one's.
 }
 
+fn Visit.turn(self) -> Turn { Turn { lineup: @own.lineup, index: @index } }
+
 var visit: Visit? = none
 
 pub live is_on = @visit is not none
 pub live current = @visit.map(it => saved.challenges.latest(it.own))
-pub live index = @visit?.index
+pub live turn = @visit?.turn()
 pub live was_late = @visit?.was_late else false
 
 // The board has the go that counts, or else it's open on the first puzzle that has none.
@@ -75,7 +78,7 @@ fn resume(own: Challenge) {
 fn show(next: Visit) {
   puzzle = Puzzle(next.own.lineup[next.index]) catch _ { panic("an unfair challenge was opened") }
   go: read Go? = next.own.goes.get(next.index)
-  var round = Round(puzzle, go?.sketch else [])
+  var round = Round(puzzle, go?.sketch else saved.challenge_sketch_for(next.turn()))
   if go is not none { round.hand_in() }
   @visit = next
   address.follow_challenge(next.own.lineup)

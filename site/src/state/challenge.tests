@@ -1,4 +1,4 @@
-import test_tabs { BrowserTab, css, wait }
+import test_tabs { BrowserTab, css, role, wait }
 import ../page_helpers {
   draw, draw_speck, draw_trace, kicker, link_a, marks_on, open_game, places_of, roll,
 }
@@ -95,4 +95,99 @@ test "the same codes are the same challenge however they're spelled, but not in 
   expect kicker(tab)[0] == "Puzzle 1 of 5" and tab.has_text(css(".question"), "A hoop")
   tab.visit("/?challenge={codes_a.replace(",", "%2C").replace("road-3", "road-03")}")
   expect kicker(tab)[0] == "Puzzle 2 of 5" and tab.address() == link_a
+}
+
+fn draw_strokes(tab: BrowserTab, count: Int) {
+  for y in 0..count { draw(tab, [(0, 40 * y), (90, 40 * y)]) }
+}
+
+fn strokes(tab: BrowserTab) -> Int { tab.count(css(".ink")) }
+
+test "a challenge keeps its own sketch, apart from free play's and another challenge's" {
+  set_time_limit(120s)
+  tab = open_game()
+  draw_strokes(tab, 1)
+  tab.visit("/?puzzle=road-3-4")
+  draw_strokes(tab, 2)
+  tab.visit(link_a)
+  expect strokes(tab) == 0
+  draw_strokes(tab, 3)
+  tab.click("4. A train wheel's flange")
+  expect strokes(tab) == 0
+  tab.visit(link_a.replace("peg-2-3-2", "road-4-4"))
+  expect strokes(tab) == 0
+  draw_strokes(tab, 1)
+  tab.visit(link_a)
+  expect strokes(tab) == 3
+  tab.click("Undo")
+  expect strokes(tab) == 2 and places_of(tab, ".ink + .ink") == path([(0, 40), (90, 40)])
+  roll(tab)
+  tab.click("1. A spot on a tire")
+  expect strokes(tab) == 1
+  tab.visit("/?puzzle=road-3-4")
+  expect strokes(tab) == 2
+  tab.visit(link_a)
+  expect kicker(tab)[0] == "Puzzle 2 of 5" and strokes(tab) == 0
+}
+
+test "a stroke that's still open stays with the challenge, when it's left for the same puzzle" {
+  tab = open_game(address: link_a)
+  tab.click("Build your own")
+  tab.click("Road")
+  tab.type("Dot", "4")
+  tab.press("escape")
+  for _ in 0..3 { tab.press_in(css("#board"), "up") }
+  tab.click("Build your own")
+  tab.click("Play it")
+  expect tab.address() == "/?puzzle=road-3-4" and strokes(tab) == 0
+  tab.visit(link_a)
+  expect strokes(tab) == 1
+}
+
+test "a tab that's a puzzle behind can't touch the sketch on the next one" {
+  set_time_limit(120s)
+  (ahead, behind) = (open_game(address: link_a), open_game(address: link_a))
+  draw_speck(ahead)
+  roll(ahead)
+  ahead.click("Next")
+  draw_strokes(ahead, 2)
+  draw_strokes(behind, 1)
+  ahead.reload()
+  expect strokes(ahead) == 2
+  behind.click("Roll the wheel")
+  behind.click("Next")
+  expect kicker(behind)[0] == "Puzzle 2 of 5" and strokes(behind) == 2
+}
+
+test "with storage full, the player is told, and a go still counts while the page is open" {
+  set_time_limit(120s)
+  tab = open_game(address: link_a)
+  tab.set_storage_full(true)
+  draw_speck(tab)
+  expect not tab.is_visible(role(:alert))
+  roll(tab)
+  expect marks_on(tab) == ["0", "0"] and tab.is_visible(role(:alert))
+  tab.set_storage_full(false)
+  tab.click("Next")
+  draw_speck(tab)
+  roll(tab)
+  tab.reload()
+  expect kicker(tab)[0] == "Puzzle 3 of 5"
+}
+
+test "the game plays on if challenges are damaged, before a visit or during one" {
+  set_time_limit(120s)
+  key = each("challenges", "challenge-sketches")
+  tab = open_game(address: link_a)
+  tab.store(:local, key, `{"kept":[null],"sketches":7}`)
+  draw_speck(tab)
+  roll(tab)
+  tab.click("Next")
+  expect kicker(tab)[0] == "Puzzle 2 of 5"
+  tab.store(:local, key, `{"ke`)
+  tab.reload()
+  expect kicker(tab)[0] == if key == "challenges" { "Puzzle 1 of 5" } else { "Puzzle 2 of 5" }
+  draw_strokes(tab, 2)
+  tab.reload()
+  expect strokes(tab) == 2
 }

@@ -3,6 +3,7 @@ import math { pi }
 import ../rules/challenges { Go }
 import ../rules/features { features_of }
 import ../rules/marks { lines_of }
+import ../rules/pace { Ink }
 import ../rules/progress { Progress }
 import ../rules/puzzle { Puzzle }
 import ../rules/round { Edit, Round, strokes_of }
@@ -41,11 +42,16 @@ pub fn change_sketch(change: Edit) {
   @round.apply(change)
 
   // An edit that does nothing mustn't replace what another tab has kept.
-  if @round.sketch.size != before and not challenge.is_on {
-    saved.keep_sketch(@round.puzzle.arrangement(), @round.sketch)
-  }
-
+  if @round.sketch.size != before { keep_sketch(@round.sketch) }
   if change is not :add(_) { turtle.put_away() }
+}
+
+fn keep_sketch(sketch: List<Ink>) {
+  if challenge.turn is some(turn) {
+    saved.keep_challenge_sketch(turn, sketch)
+  } else {
+    saved.keep_sketch(@round.puzzle.arrangement(), sketch)
+  }
 }
 
 pub type Phase = sketching | rolling | marked
@@ -95,10 +101,12 @@ pub fn hand_in() {
   @round.hand_in()
   report = @round.report else return
   @progress_before = saved.progress
+
+  // This comes first, so that the go can have the sketch's room in storage.
+  keep_sketch([])
   if challenge.is_on {
     if not challenge.hand_in(Go { sketch: @round.sketch, marks: report.marks() }) { return }
   } else {
-    saved.keep_sketch(@round.puzzle.arrangement(), [])
     saved.record(@round.puzzle.arrangement(), report.marks())
   }
 
