@@ -151,7 +151,7 @@ main { display: grid; grid-template-columns: minmax(0, 1fr) 21.5rem; gap: 22px; 
 /* The panel */
 
 :where(.panel) :is(p, h2) { margin: 0; }
-.panel h2 { font: 500 1.85rem/1.25 var(--font-heading); }
+.panel h2, .summary h2 { font: 500 1.85rem/1.25 var(--font-heading); }
 .kicker { display: flex; justify-content: space-between; }
 
 .kicker, .tour h2 {
@@ -203,6 +203,37 @@ main { display: grid; grid-template-columns: minmax(0, 1fr) 21.5rem; gap: 22px; 
 .farewell { color: var(--right); }
 .replay { display: flex; align-items: center; gap: 8px; margin-top: auto; }
 .replay input { flex: 1; min-width: 0; }
+
+/* A challenge's summary */
+
+.summary { display: flex; flex-direction: column; grid-column: 1 / -1; gap: 18px; }
+.summary hgroup { outline: none; }
+.summary :is(p, h2, dl, dd) { margin: 0; }
+.totals { display: flex; justify-content: space-between; gap: 10px; max-width: 36rem; }
+.totals dt, .totals dd { color: var(--faint); font-size: 0.9rem; }
+.totals b { color: var(--ink); font-size: clamp(1.4rem, 4vw, 2.2rem); line-height: 1.2; }
+.gallery { display: grid; grid-template-columns: repeat(auto-fit, minmax(9.25rem, 1fr)); gap: 10px; }
+
+.picture {
+  display: flex;
+  flex-direction: column;
+  align-items: stretch;
+  gap: 2px;
+  padding: 0 0 10px;
+  overflow: hidden;
+  border: 1px solid var(--edge);
+  border-radius: 12px;
+  background: var(--sky);
+  font-size: 0.85rem;
+}
+
+.picture:hover { border-color: var(--lamp); }
+.picture > svg { width: 100%; height: auto; aspect-ratio: 4 / 3; margin-bottom: 6px; fill: none; }
+.picture :is(.ink, .truth) { stroke-linecap: round; stroke-linejoin: round; vector-effect: non-scaling-stroke; }
+.picture .truth { stroke-width: 1.5; }
+.picture :is(.sign, .finish) { display: none; }
+.caption { display: flex; align-items: center; justify-content: space-between; padding: 0 8px; color: var(--faint); }
+.caption :is(b, strong) { color: var(--foreground); }
 
 /* The tour */
 
@@ -274,6 +305,7 @@ dialog.workshop { width: min(52rem, 100vw - 20px); max-width: none; }
   .app { grid-template-rows: none; gap: 6px; padding: 4px 10px 16px; }
   h1 { font-size: 1.1rem; }
   main { grid-template-columns: minmax(0, 1fr) 16.5rem; gap: 12px; height: calc(100dvh - 3.75rem); }
+  main:has(.summary) { height: auto; }
   .panel { gap: 6px; overflow-y: auto; }
 }
 
@@ -281,7 +313,7 @@ dialog.workshop { width: min(52rem, 100vw - 20px); max-width: none; }
   .masthead span { position: absolute; clip-path: inset(50%); width: 1px; overflow: hidden; }
   .masthead button { padding-inline: 9px; }
   .how-to, .closed .legend { display: none; }
-  .panel h2 { font-size: 1.35rem; }
+  .panel h2, .summary h2 { font-size: 1.35rem; }
   .question { font-size: 0.95rem; }
   main, .reading { min-height: 0; }
   .closed .hint { inset: 8px 10px auto; max-width: 5.5em; font-size: 0.8rem; }

@@ -13,14 +13,19 @@ import ./views/board { Board }
 import ./views/masthead { Masthead }
 import ./views/result_panel { ResultPanel }
 import ./views/sketch_panel { SketchPanel }
+import ./views/summary { Summary }
 import ./views/tour_strip { TourStrip }
 
 view Page() {
   <div class="app dark" on.keydown={commands.press(event)}>
     <Masthead/>
     <main>
-      <Board/>
-      <Panel/>
+      if challenge.is_at_summary and challenge.current is some(played) {
+        <Summary played={played}/>
+      } else {
+        <Board/>
+        <Panel/>
+      }
     </main>
     <TourStrip/>
     <toasts.ToastList/>

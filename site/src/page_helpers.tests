@@ -1,7 +1,10 @@
+import json
 import math { tau }
 import test_tabs { BrowserTab, css, open_blank_tab }
-import ./rules/helpers { codes_a, lineup_a, path, seen_along }
-import ./rules/puzzle { Puzzle }
+import ./rules/challenge_drafts { ChallengeDrafts, Turn }
+import ./rules/helpers { codes_a, lineup_a, path, seen_along, stroke_along }
+import ./rules/lineup { puzzle_at }
+import ./rules/pace { Ink }
 import ./rules/vector { Vector }
 
 // Fewer frames make the long rolls quick to test.
@@ -61,15 +64,46 @@ pub fn kicker(tab: BrowserTab) -> List<Text> { tab.texts(css(".kicker span")) }
 
 pub fn marks_on(tab: BrowserTab) -> List<Text> { tab.texts(css(".mark b")) }
 
-// Follows the true curve of one of link A's puzzles.
-pub fn draw_trace(tab: BrowserTab, index: Int) {
-  puzzle = Puzzle(lineup_a()[index]) catch _ { panic("link A is unfair") }
-  draw_through(tab, seen_along(puzzle.path, 6.0, 6.0))
+// This follows the true curve of one of link A's puzzles.
+fn trace_of(index: Int) -> List<Vector> { seen_along(puzzle_at(lineup_a(), index).path, 6.0, 6.0) }
+
+// This is in the board's top left corner.
+fn speck(is_closed: Bool) -> List<Vector> {
+  path(if is_closed { [(-310, -310), (-290, -310)] } else { [(-470, -225), (-450, -225)] })
 }
 
-// This is far from every curve of link A.
-pub fn draw_speck(tab: BrowserTab) {
-  is_closed = tab.count(css(".stage.closed")) > 0
-  (x, y) = if is_closed { (-310, -310) } else { (-470, -225) }
-  draw(tab, [(x, y), (x + 20, y)])
+pub fn draw_trace(tab: BrowserTab, index: Int) { draw_through(tab, trace_of(index)) }
+
+pub fn draw_speck(tab: BrowserTab) { draw_through(tab, speck(tab.count(css(".stage.closed")) > 0)) }
+
+// Moving the pointer along a whole curve takes up to half a minute. So this stores the ticket's
+// trace, speck, trace, speck and trace as link A's unfinished sketches.
+fn leave_sketches(tab: BrowserTab) {
+  var drafts = ChallengeDrafts {}
+  for index, arrangement in lineup_a() {
+    places = if index % 2 == 0 { trace_of(index) } else { speck(arrangement.track.is_closed()) }
+    drafts.keep(Turn { lineup: lineup_a(), index }, [Ink { stroke: stroke_along(places) }])
+  }
+
+  tab.store(:local, "challenge-sketches", json.encode(drafts))
+}
+
+// Opening a challenge forgets all of its sketches but the first, so they're stored again after it.
+pub fn open_prepared(address: Str = link_a) -> BrowserTab {
+  tab = open_game()
+  leave_sketches(tab)
+  tab.visit(address)
+  leave_sketches(tab)
+  tab
+}
+
+// Hands in the prepared sketches from one puzzle on, and goes to the summary.
+pub fn play_all(tab: BrowserTab, from: Int = 1) {
+  for number in from..=5 {
+    expect kicker(tab)[0] == "Puzzle {number} of 5"
+    roll(tab)
+    next = if number < 5 { "Next" } else { "Summary" }
+    expect tab.texts(css(".actions button")) == [next]
+    tab.click(next)
+  }
 }

@@ -32,6 +32,10 @@ fn is_playable(arrangement: Arrangement) -> Bool {
   true
 }
 
+pub fn puzzle_at(fair: Lineup, index: Int) -> Puzzle {
+  Puzzle(fair[index]) catch _ { panic("an unfair challenge was opened") }
+}
+
 // The lineups that are kept come newest first. Each kind of track has more puzzles than the newest
 // can rule out, so the search ends.
 pub fn deal_lineup(seed: Int, kept: [Lineup]) -> Lineup {

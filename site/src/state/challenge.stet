@@ -2,9 +2,8 @@
 import widgets/toasts
 import ../rules/challenge_drafts { Turn }
 import ../rules/challenges { Challenge, Go }
-import ../rules/lineup { Lineup, is_fair, lineup_size }
+import ../rules/lineup { Lineup, is_fair, lineup_size, puzzle_at }
 import ../rules/marks { Marks }
-import ../rules/puzzle { Puzzle }
 import ../rules/round { Round }
 import ./address
 import ./game
@@ -15,6 +14,7 @@ data Visit {
   own: Challenge,          // This tab's copy, from when the puzzle came up or was handed in.
   index: Int,              // Which puzzle is on the board.
   was_late: Bool = false,  // Whether another tab's hand-in came before this one's.
+  is_at_summary: Bool = false,  // The summary covers the last puzzle's result.
 }
 
 fn Visit.turn(self) -> Turn { Turn { lineup: @own.lineup, index: @index } }
@@ -24,6 +24,8 @@ var visit: Visit? = none
 pub live is_on = @visit is not none
 pub live current = @visit.map(it => saved.challenges.latest(it.own))
 pub live turn = @visit?.turn()
+pub live is_at_summary = @visit?.is_at_summary else false
+pub live is_over = @current is some(it) and it.next_index() is none
 pub live was_late = @visit?.was_late else false
 
 // The board has the go that counts, or else it's open on the first puzzle that has none.
@@ -69,14 +71,19 @@ pub fn go_on() {
   if @current is some(own) { resume(copy own) }
 }
 
+pub fn reopen(index: Int) {
+  if @current is some(own) { show(Visit { own, index }) }
+}
+
 pub fn leave() { @visit = none }
 
 fn resume(own: Challenge) {
-  show(Visit { own, index: own.next_index() else lineup_size - 1 })
+  next = own.next_index()
+  show(Visit { own, index: next else lineup_size - 1, is_at_summary: next is none })
 }
 
 fn show(next: Visit) {
-  puzzle = Puzzle(next.own.lineup[next.index]) catch _ { panic("an unfair challenge was opened") }
+  puzzle = puzzle_at(next.own.lineup, next.index)
   go: read Go? = next.own.goes.get(next.index)
   var round = Round(puzzle, go?.sketch else saved.challenge_sketch_for(next.turn()))
   if go is not none { round.hand_in() }

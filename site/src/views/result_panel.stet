@@ -53,7 +53,8 @@ pub view ResultPanel(report: Report) {
   <div class="actions">
     if not challenge.is_on { <button on.click={game.try_again()}>"Try again"</button> }
     <button class="primary" on.click={course.play_next()}>
-      "Next"<Icon name={icons.arrow_right}/>
+      if challenge.is_over { "Summary" } else { "Next" }
+      <Icon name={icons.arrow_right}/>
     </button>
   </div>
 }
