@@ -194,7 +194,8 @@ main { display: grid; grid-template-columns: minmax(0, 1fr) 21.5rem; gap: 22px; 
   font: 600 0.95rem var(--font-sans);
 }
 
-.mark b { font-size: 1.5rem; line-height: 1; }
+.mark b { margin-left: auto; font-size: 1.5rem; line-height: 1; }
+.mark .friend { min-width: 6.2em; text-align: end; }
 .mark ul { margin: 0; padding: 0; color: var(--faint); font-size: 0.85rem; list-style: none; }
 .bar { height: 6px; margin: 5px 0; border-radius: 3px; background: var(--edge); overflow: hidden; }
 .bar div { height: 100%; background: var(--ink); animation: fill 0.8s ease-out; }
@@ -234,6 +235,7 @@ main { display: grid; grid-template-columns: minmax(0, 1fr) 21.5rem; gap: 22px; 
 .picture :is(.sign, .finish) { display: none; }
 .caption { display: flex; align-items: center; justify-content: space-between; padding: 0 8px; color: var(--faint); }
 .caption :is(b, strong) { color: var(--foreground); }
+.panel .friend, .summary .friend { color: var(--nearly); }
 
 /* The tour */
 

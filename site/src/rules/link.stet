@@ -1,6 +1,7 @@
 // The short code that names an arrangement in a link, such as "ring-5-2-4", and the lists of codes
 // and of marks in a challenge's link.
 import ./arrangement { Arrangement, CircleSize, HillCount, Ratio, Reach, Turns }
+import ./challenges { Challenge }
 import ./closeness { Percent }
 import ./design { Design, Kind }
 import ./lineup { Lineup }
@@ -41,6 +42,20 @@ pub fn read_code(code: Str) -> Arrangement? {
   }
 
   design.arrangement()
+}
+
+pub fn path_to(lineup: Lineup) -> Text { "/?challenge={codes_for(lineup)}" }
+
+// A link to share has the player's own marks, once there are all five.
+pub fn path_to_share(played: Challenge) -> Text {
+  claim if played.goes.size < 5 { result == path_to(played.lineup) }
+
+  path = path_to(played.lineup)
+  if Scorecard.of(played.marks()) is some(mine) { "{path}&marks={pairs_for(mine)}" } else { path }
+}
+
+pub proof fn never_shares_a_friends_marks(played: Challenge) {
+  claim path_to_share(played) == path_to_share(Challenge { ..played, friend: none })
 }
 
 pub fn codes_for(lineup: Lineup) -> Text { lineup.map(code_for).join(",") }

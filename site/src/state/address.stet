@@ -3,15 +3,27 @@ import browser
 import router
 import widgets/toasts
 import ../rules/arrangement { Arrangement }
+import ../rules/challenges { Challenge }
 import ../rules/lineup { Lineup }
 import ../rules/link
 import ../rules/puzzle { Puzzle }
+import ../rules/scorecard { Scorecard }
 import ../rules/tour
 
 // An address that names a challenge names no puzzle, even if the challenge is a bad one.
 pub fn is_challenge() -> Bool { router.query("challenge") is not none }
 
 pub fn linked_lineup() -> Lineup? { link.read_lineup(try router.query("challenge")) }
+
+// Marks that can't be read are ignored, with a notice.
+pub fn linked_marks() -> Scorecard? {
+  marks = link.read_scorecard(try router.query("marks"))
+  if marks is none {
+    toasts.show("The marks in that link can't be read, so they've been ignored.", kind: :warning)
+  }
+
+  marks
+}
 
 pub fn linked_puzzle() -> Puzzle? {
   if is_challenge() { return none }
@@ -34,18 +46,26 @@ pub fn follow(arrangement: Arrangement) {
   }
 }
 
-// A hole in an Href would turn each comma into %2C.
+// A friend's marks are left out, or they'd be on show, and a reload would undo a later friend's.
 pub fn follow_challenge(lineup: Lineup) {
-  path = "/?challenge={link.codes_for(lineup)}"
-  router.replace(Href.on_this_site(path) else panic("the path leaves the site"))
+  router.replace(Href.on_this_site(link.path_to(lineup)) else panic("the path leaves the site"))
 }
 
-pub action copy_link(arrangement: Arrangement) {
+pub fn copy_puzzle_link(arrangement: Arrangement) {
+  copy_link("/?puzzle={link.code_for(arrangement)}", "this puzzle, without the answer")
+}
+
+pub fn copy_challenge_link(played: Challenge) {
+  rest = if played.next_index() is none { "with your marks to beat" } else { "without the answers" }
+  copy_link(link.path_to_share(played), "this challenge, {rest}")
+}
+
+action copy_link(path: Text, opened: Text) {
   skip if running
 
-  url = "{window.location.origin}/?puzzle={link.code_for(arrangement)}"
+  url = "{window.location.origin}{path}"
   if await Clipboard.write(url) {
-    toasts.show("Link copied. It opens this puzzle, without the answer.", kind: :success)
+    toasts.show("Link copied. It opens {opened}.", kind: :success)
   } else {
     toasts.show("This browser wouldn't copy the link. It's {url}", kind: :warning, duration: 0s)
   }

@@ -5,6 +5,7 @@ import ../rules/challenges { Challenge, Go }
 import ../rules/lineup { Lineup, is_fair, lineup_size, puzzle_at }
 import ../rules/marks { Marks }
 import ../rules/round { Round }
+import ../rules/scorecard { Scorecard }
 import ./address
 import ./game
 import ./pen
@@ -48,10 +49,17 @@ pub fn shown_marks(kept: Challenge) -> List<Marks> {
   marks
 }
 
+// A friend's marks for the puzzle on the board.
+pub live friends_marks: Marks? = if @current?.friend is some(pairs) and @turn is some(it) {
+  pairs[it.index]
+} else {
+  none
+}
+
 task open_link {
   if not address.is_challenge() { return }
   if address.linked_lineup() is some(lineup) and is_fair(lineup) {
-    open(lineup)
+    open(lineup, address.linked_marks())
   } else {
     toasts.show(
       "That link isn't a challenge that can be played, so here's the tour.",
@@ -61,10 +69,10 @@ task open_link {
 }
 
 // Starts a fair challenge, or returns to it.
-fn open(lineup: Lineup) {
+fn open(lineup: Lineup, friend: Scorecard?) {
   pen.lift()
-  saved.open_challenge(lineup, none)
-  resume(saved.challenges.latest(Challenge { lineup }))
+  saved.open_challenge(lineup, friend)
+  resume(saved.challenges.latest(Challenge { lineup, friend }))
 }
 
 pub fn go_on() {

@@ -1,10 +1,19 @@
 // The page's title, and the buttons that aren't about one round.
 import icons { Icon }
 import ../state/address
+import ../state/challenge
 import ../state/course
 import ../state/game
 import ./help { Help }
 import ./workshop { Workshop }
+
+fn copy_link() {
+  if challenge.current is some(played) {
+    address.copy_challenge_link(played)
+  } else {
+    address.copy_puzzle_link(game.round.puzzle.arrangement())
+  }
+}
 
 pub view Masthead() {
   var is_building = false
@@ -18,7 +27,7 @@ pub view Masthead() {
     <button class="ghost" on.click={@is_building = true}>
       <Icon name={icons.wrench}/><span>"Build your own"</span>
     </button>
-    <button class="ghost" on.click={address.copy_link(game.round.puzzle.arrangement())}>
+    <button class="ghost" on.click={copy_link()}>
       <Icon name={icons.link}/><span>"Copy link"</span>
     </button>
     <button class="ghost" on.click={@is_reading_help = true}>

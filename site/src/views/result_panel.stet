@@ -27,11 +27,11 @@ pub view ResultPanel(report: Report) {
       </p>
     }
     <p class="headline"><Stars count={@marks.stars()}/>{comment_on(@marks)}</p>
-    <Mark label="Closeness" mark={@marks.closeness}>
+    <Mark label="Closeness" mark={@marks.closeness} friends={challenge.friends_marks?.closeness}>
       <li>"Covering the curve: {report.closeness.coverage}%"</li>
       <li>"Keeping to it: {report.closeness.accuracy}%"</li>
     </Mark>
-    <Mark label="Loops and points" mark={@marks.shape}>
+    <Mark label="Loops and points" mark={@marks.shape} friends={challenge.friends_marks?.shape}>
       if report.has_enough_ink {
         <li>"Loops: {wording.verdict_counts(report.loops)}"</li>
         <li>"Sharp points: {wording.verdict_counts(report.sharp_points)}"</li>
@@ -59,9 +59,12 @@ pub view ResultPanel(report: Report) {
   </div>
 }
 
-view Mark(label: Str, mark: Int, children: view()) {
+view Mark(label: Str, mark: Int, friends: Int?, children: view()) {
   <div class="mark">
-    <h3>"{label} " <b>{mark}</b></h3>
+    <h3>
+      "{label} " <b>{mark}</b>
+      if friends is some(theirs) { <span class="friend">" Friend {theirs}"</span> }
+    </h3>
     <div class="bar"><div style.width="{mark}%"></div></div>
     <ul>children()</ul>
   </div>

@@ -1,5 +1,7 @@
-import test_tabs { css, wait }
-import ../page_helpers { kicker, marks_on, open_prepared, places_of, play_all }
+import test_tabs { BrowserTab, css, wait }
+import ../page_helpers {
+  kicker, link_a, marks_on, open_game, open_prepared, places_of, play_all, roll,
+}
 import ../rules/helpers { path }
 
 with test_tabs
@@ -58,7 +60,7 @@ test "the summary works by keyboard" {
 
 test "the summary fits a phone either way up" {
   set_time_limit(120s)
-  tab = open_prepared()
+  tab = open_prepared(address: "{link_a}&marks={List.filled(5, "100-100").join(",")}")
   (width, height) = each((320, 640), (844, 390))
   tab.resize(width, height)
   play_all(tab)
@@ -69,4 +71,81 @@ test "the summary fits a phone either way up" {
   }
 
   expect tab.bounding_box(css(".summary h2")).y >= 0.0
+}
+
+const first_friend = "{link_a}&marks=79-100,79-100,79-100,79-100,29-100"
+const my_link = "{link_a}&marks=100-100,0-0,100-100,0-0,100-100"
+
+fn copied_path(tab: BrowserTab) -> Text {
+  tab.click("Copy link")
+  url = tab.copied() else panic("nothing was copied")
+  "/" + (url.cut_last('/').1 else panic("it has no path"))
+}
+
+fn friends(tab: BrowserTab) -> List<Text> { tab.texts(css(".friend")) }
+
+test "a copied link has my marks once all five are handed in, and never a friend's" {
+  set_time_limit(120s)
+  tab = open_prepared(address: each(link_a, first_friend))
+  for _ in 0..4 {
+    expect copied_path(tab) == link_a
+    roll(tab)
+    tab.click("Next")
+  }
+
+  expect copied_path(tab) == link_a
+  tab.click("Roll the wheel")
+  expect copied_path(tab) == my_link
+  tab.reload()
+  expect copied_path(tab) == my_link
+}
+
+test "each of a friend's pairs shows only once my own wheel has stopped" {
+  set_time_limit(120s)
+  tab = open_prepared(address: first_friend)
+  expect tab.address() == link_a and not tab.screen().contains("79")
+  tab.click("Roll the wheel")
+  wait(2s)
+  expect friends(tab).is_empty() and not tab.screen().contains("79")
+  wait(4s)
+  expect tab.texts(css(".mark h3"))
+    == ["Closeness 100 Friend 79", "Loops and points 100 Friend 100"]
+  expect not tab.screen().contains("29")
+  tab.click("Next")
+  expect friends(tab).is_empty()
+  play_all(tab, from: 2)
+  expect tab.is_visible("You win, by 9 stars to 8.")
+  expect friends(tab)
+    == ["Friend 345", "Friend 500", "Friend 8"]
+      + List<Text>.filled(4, "Friend 79 and 100")
+      + ["Friend 29 and 100"]
+  tab.click(picture(5))
+  expect friends(tab) == ["Friend 29", "Friend 100"]
+  tab.click("Surprise me")
+  expect friends(tab).is_empty()
+}
+
+test "a later friend's marks replace the last, and bad ones are ignored with a notice" {
+  set_time_limit(120s)
+  tab = open_prepared(address: first_friend)
+  play_all(tab)
+  later = open_game(address: "{link_a}&marks=90-90,79-100,79-79,50-50,29-100")
+  tab.reload()
+  for each_tab in [tab, later] {
+    expect each_tab.texts(css(".totals dd"))
+      == ["300 of 500", "Friend 327", "300 of 500", "Friend 419", "9 of 15", "Friend 9"]
+    expect each_tab.is_visible("Your friend wins, by 746 to 600 in all, with 9 stars each.")
+  }
+
+  for (marks, is_bad) in [
+    ("&marks=60-60,60-60,60-60,60-60,30-90", false),
+    ("", false),
+    ("&marks=1-1,1-1,1-1,1-1", true),
+    ("&marks=1-1,1-1,101-1,1-1,1-1", true),
+  ] {
+    tab.visit(link_a + marks)
+    expect tab.is_visible("It's a draw, at 9 stars and 600 in all.")
+    expect tab.is_visible("The marks in that link can't be read, so they've been ignored.")
+      == is_bad
+  }
 }
