@@ -269,9 +269,26 @@ main { display: grid; grid-template-columns: minmax(0, 1fr) 21.5rem; gap: 22px; 
 /* The dialogs */
 
 dialog h2 { font: 500 1.5rem var(--font-heading); outline: none; }
-dialog.help { width: min(36rem, 100vw - 20px); max-width: none; }
+dialog.help, dialog.challenges { width: min(36rem, 100vw - 20px); max-width: none; }
 .help p { color: var(--foreground); }
 .help strong { color: var(--lamp); }
+.challenges ol { display: grid; gap: 6px; margin: 16px 0 0; padding: 0; list-style: none; }
+
+.entry {
+  display: grid;
+  grid-template-columns: 1fr auto;
+  gap: 0 10px;
+  width: 100%;
+  padding: 8px 12px;
+  border: 1px solid var(--edge);
+  border-radius: 10px;
+  text-align: start;
+}
+
+.entry:hover { background: var(--earth); }
+.entry[aria-current] { border-color: var(--lamp); }
+.entry span { color: var(--lamp); }
+.entry small { grid-column: 1 / -1; color: var(--faint); }
 dialog.workshop { width: min(52rem, 100vw - 20px); max-width: none; }
 .bench { display: grid; grid-template-columns: repeat(auto-fit, minmax(min(19rem, 100%), 1fr)); gap: 20px; }
 .bench .stage { aspect-ratio: auto; min-height: 11rem; }
@@ -312,12 +329,20 @@ dialog.workshop { width: min(52rem, 100vw - 20px); max-width: none; }
 }
 
 @media (max-width: 820px), (max-height: 500px) {
-  .masthead span { position: absolute; clip-path: inset(50%); width: 1px; overflow: hidden; }
-  .masthead button { padding-inline: 9px; }
   .how-to, .closed .legend { display: none; }
   .panel h2, .summary h2 { font-size: 1.35rem; }
   .question { font-size: 0.95rem; }
   main, .reading { min-height: 0; }
   .closed .hint { inset: 8px 10px auto; max-width: 5.5em; font-size: 0.8rem; }
   .sign, .verdict text { font-size: 22px; }
+}
+
+/* The title and its five buttons keep to one row. */
+@media (max-width: 920px), (max-height: 500px) {
+  .masthead span { position: absolute; clip-path: inset(50%); width: 1px; overflow: hidden; }
+  .masthead button { padding-inline: 9px; }
+}
+
+@media (max-width: 350px) {
+  h1 img { display: none; }
 }

@@ -1,5 +1,6 @@
 // The challenges that are kept, and the one go that the player has had at each of their puzzles.
 import json { Json }
+import ./arrangement { Arrangement }
 import ./lineup { Lineup, lineup_size }
 import ./marks { Marks }
 import ./pace { Ink }
@@ -50,6 +51,15 @@ fn Challenges.position_of(self, lineup: Lineup) -> Int? {
 }
 
 pub fn Challenges.find(self, lineup: Lineup) -> Challenge? { @kept[try @position_of(lineup)] }
+
+// The puzzles that are still to be played.
+pub fn Challenges.waiting(self) -> List<Arrangement> {
+  claim every it in @kept {
+    every i in it.goes.size..5 { result.has(it.lineup[i]) }
+  }
+
+  @kept.flat_map(it => it.lineup[it.goes.size..])
+}
 
 // Starts a challenge, or returns to it.
 pub fn Challenges.open(edit self, lineup: Lineup, friend: Scorecard?) {

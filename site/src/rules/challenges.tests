@@ -33,7 +33,7 @@ test "a second hand-in on a puzzle is refused, however far the first tab has gon
   challenges.open(lineup_a(), none)
   for done in 1..=5 {
     first = played(lineup_a(), [10, 20, 30, 40, 50][..done])
-    expect challenges.record(first)
+    expect challenges.record(first) and challenges.waiting() == lineup_a()[done..]
     for late in 1..=done {
       second = played(lineup_a(), List.filled(late, 99))
       expect not challenges.record(second) and challenges.latest(second) == first

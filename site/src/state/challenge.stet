@@ -2,7 +2,7 @@
 import widgets/toasts
 import ../rules/challenge_drafts { Turn }
 import ../rules/challenges { Challenge, Go }
-import ../rules/lineup { Lineup, is_fair, lineup_size, puzzle_at }
+import ../rules/lineup { Lineup, deal_lineup, is_fair, lineup_size, puzzle_at }
 import ../rules/marks { Marks }
 import ../rules/round { Round }
 import ../rules/scorecard { Scorecard }
@@ -65,6 +65,20 @@ task open_link {
       "That link isn't a challenge that can be played, so here's the tour.",
       kind: :warning,
     )
+  }
+}
+
+pub fn start_new() {
+  kept = saved.challenges.kept.map(it => it.lineup)
+  open(deal_lineup(Random.below(Int.max_value()), kept), none)
+}
+
+// What's stored may have been damaged.
+pub fn come_back(lineup: Lineup) {
+  if is_fair(lineup) {
+    open(lineup, none)
+  } else {
+    toasts.show("That challenge can't be played.", kind: :warning)
   }
 }
 

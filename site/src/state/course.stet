@@ -23,7 +23,8 @@ pub fn play_level(index: Int) {
 }
 
 pub fn play_surprise() {
-  game.start(deal(Random.below(Int.max_value()), [game.round.puzzle.arrangement()]))
+  avoided = saved.challenges.waiting() + [game.round.puzzle.arrangement()]
+  game.start(deal(Random.below(Int.max_value()), avoided))
 }
 
 pub fn play_next() {

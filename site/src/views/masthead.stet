@@ -4,6 +4,7 @@ import ../state/address
 import ../state/challenge
 import ../state/course
 import ../state/game
+import ./challenge_list { ChallengeList }
 import ./help { Help }
 import ./workshop { Workshop }
 
@@ -16,11 +17,15 @@ fn copy_link() {
 }
 
 pub view Masthead() {
+  var is_choosing_challenge = false
   var is_building = false
   var is_reading_help = false
 
   <header class="masthead">
     <h1><img src="/icon.svg" alt=""/>"Where the Dot Goes"</h1>
+    <button class="ghost" on.click={@is_choosing_challenge = true}>
+      <Icon name={icons.trophy}/><span>"Challenge"</span>
+    </button>
     <button class="ghost" on.click={course.play_surprise()}>
       <Icon name={icons.dices}/><span>"Surprise me"</span>
     </button>
@@ -34,6 +39,7 @@ pub view Masthead() {
       <Icon name={icons.info}/><span>"Help"</span>
     </button>
   </header>
+  if @is_choosing_challenge { <ChallengeList on.close={@is_choosing_challenge = false}/> }
   if @is_reading_help { <Help on.close={@is_reading_help = false}/> }
   if @is_building { <Workshop on.close={@is_building = false}/> }
 }
