@@ -90,7 +90,12 @@ pub fn Challenges.open(edit self, lineup: Lineup, friend: Scorecard?) {
 pub fn Challenges.record(edit self, played: Challenge) -> Bool {
   spec before = old @kept
   claim result == before.all(it => it.lineup != played.lineup or it.goes.size < played.goes.size)
-  claim @kept.size == before.size and every i, was in before {
+
+  // There's only room for one that's missing if storage was damaged or wiped while it was played.
+  spec is_put_back = before.size < 10 and before.all(it => it.lineup != played.lineup)
+  claim @kept.size == before.size + (if is_put_back { 1 } else { 0 })
+  claim if is_put_back { @kept[before.size] == played }
+  claim every i, was in before {
     if result and was.lineup == played.lineup {
       @kept[i].lineup == was.lineup
         and @kept[i].friend == was.friend
@@ -100,7 +105,11 @@ pub fn Challenges.record(edit self, played: Challenge) -> Bool {
     }
   }
 
-  at = @position_of(played.lineup) else return true
+  at = @position_of(played.lineup) else {
+    if @kept.size < most_kept { @kept.push(played) }
+    return true
+  }
+
   done = @kept[at].goes.size
   if done >= played.goes.size { return false }
   @kept[at].goes.extend(played.goes[done..])

@@ -54,12 +54,14 @@ test "a friend's marks replace an earlier friend's, and outlast a link that has 
 
 test "a tab plays on in a challenge that's been dropped, and catches up one that's begun again" {
   var challenges = Challenges()
+  for number in 0..10 { challenges.open(numbered(number), none) }
+  others = copy challenges
   own = played(lineup_a(), [10, 20])
-  expect challenges.record(own) and challenges.kept.is_empty() and challenges.latest(own) == own
+  expect challenges.record(own) and challenges == others and challenges.latest(own) == own
   challenges.open(lineup_a(), none)
   expect challenges.record(played(lineup_a(), [99])) and challenges.latest(own) == own
   expect challenges.record(played(lineup_a(), [10, 20, 30]))
-  expect challenges.kept == [played(lineup_a(), [99, 20, 30])]
+  expect challenges.kept[0] == played(lineup_a(), [99, 20, 30])
 }
 
 fn repeated(item: Str, count: Int) -> Text { "[" + List<Text>.filled(count, item).join(",") + "]" }

@@ -12,9 +12,9 @@ import ./pen
 import ./saved
 
 data Visit {
-  own: Challenge,          // This tab's copy, from when the puzzle came up or was handed in.
-  index: Int,              // Which puzzle is on the board.
-  was_late: Bool = false,  // Whether another tab's hand-in came before this one's.
+  own: Challenge,               // This tab's copy, from when the puzzle came up or was handed in.
+  index: Int,                   // Which puzzle is on the board.
+  was_late: Bool = false,       // Whether another tab's hand-in came before this one's.
   is_at_summary: Bool = false,  // The summary covers the last puzzle's result.
 }
 

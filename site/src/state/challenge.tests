@@ -182,7 +182,7 @@ test "the game plays on if challenges are damaged, before a visit or during one"
   tab.store(:local, key, `{"kept":[null],"sketches":7}`)
   draw_speck(tab)
   roll(tab)
-  tab.click("Next")
+  tab.reload()
   expect kicker(tab)[0] == "Puzzle 2 of 5"
   tab.store(:local, key, `{"ke`)
   tab.reload()
