@@ -1,3 +1,4 @@
+import random
 import test_tabs { BrowserTab, css, role, wait }
 import ../page_helpers {
   draw, draw_speck, draw_trace, kicker, link_a, marks_on, open_game, places_of, roll,
@@ -190,4 +191,66 @@ test "the game plays on if challenges are damaged, before a visit or during one"
   draw_strokes(tab, 2)
   tab.reload()
   expect strokes(tab) == 2
+}
+
+// The keys keep this in the simulated browser, which is far quicker.
+fn add_stroke(tab: BrowserTab) {
+  for key in ["up", "space"] { tab.press_in(css("#board"), key) }
+}
+
+// What a tab should have. A sketch is known by how many strokes it has.
+data Seen { index: Int = 0, strokes: Int = 0, is_open: Bool = true }
+
+test "however two tabs come and go, the first go counts, and the tour is left alone" {
+  set_time_limit(120s)
+  var rng = random.new(each(1, 2, 3, 4))
+  first = open_game()
+  add_stroke(first)
+  roll(first)
+  first.click("Try again")
+  add_stroke(first)
+  tour = (first.stored(:local, "progress"), first.stored(:local, "sketches"))
+  first.visit(link_a)
+  tabs = [first, open_game(address: link_a)]
+  var seen = [Seen {}, Seen {}], goes = List<Int>(), draft = 0
+  while goes.size < 5 {
+    which = rng.below(2)
+    tab = tabs[which]
+    edit now = seen[which]
+    move = rng.below(8)
+    if move < 3 and now.is_open {
+      add_stroke(tab)
+      now.strokes += 1
+      if now.index == goes.size { draft = now.strokes }
+    } else if move < 5 and now.is_open and now.strokes > 0 {
+      tab.click("Roll the wheel")
+      expect tab.is_visible(already) == (now.index < goes.size)
+      if now.index == goes.size {
+        goes.push(now.strokes)
+        draft = 0
+      }
+
+      now = Seen { index: now.index, strokes: goes[now.index], is_open: false }
+    } else if move >= 5 {
+      match move {
+        5 => tab.reload()
+        6 => tab.visit("{link_a}&marks=1-2,3-4,5-6,7-8,9-10")
+        else => {
+          tab.click("2. The axle")
+          tab.click("Challenge")
+          tab.click(css(".entry"))
+        }
+      }
+
+      now = Seen { index: goes.size, strokes: draft }
+    }
+
+    wait(2s)
+    expect (kicker(tab)[0], strokes(tab)) == ("Puzzle {now.index + 1} of 5", now.strokes)
+    if now.is_open { expect places_of(tab, ".truth").size <= 32 }
+    expect (tab.stored(:local, "progress"), tab.stored(:local, "sketches")) == tour
+  }
+
+  first.reload()
+  expect List.filled_by(5, i => first.count(css(".picture:nth-child({i + 1}) .ink"))) == goes
 }
