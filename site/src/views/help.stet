@@ -26,8 +26,15 @@ pub view Help(on.close) {
     </p>
     <p>
       <strong>"An unfinished sketch"</strong>
-      " is kept until you roll the wheel: one for each level, and one for the last other puzzle "
-      "that you drew on."
+      " is kept until you roll the wheel: one for each level, one for each challenge, and one for "
+      "the last other puzzle that you drew on."
+    </p>
+    <p>
+      <strong>"A challenge"</strong>
+      " is five puzzles with one go at each, which counts from when you roll the wheel. You can "
+      "leave and come back: the last ten that you started are under Challenge. Copy link shares "
+      "one, with your marks once all five are handed in. A friend's marks show after your own, and "
+      "the winner has the most stars, and then the highest total. It's all on trust."
     </p>
     <p>
       <strong>"To draw by keyboard,"</strong>

@@ -60,6 +60,7 @@ test "the help lists the shortcuts, which don't reach the game while it's open" 
   draw(tab, [(0, 0), (90, 0)])
   tab.click("Help")
   expect tab.has_text(css("dialog"), "Nudge the wheel")
+  expect tab.has_text(css("dialog"), "A challenge is five puzzles with one go at each")
   tab.press("r")
   tab.click("Close")
   expect tab.is_enabled("Roll the wheel")
