@@ -52,7 +52,8 @@ pub fn deal_lineup(seed: Int, kept: [Lineup]) -> Lineup {
   }
 
   // It really is a new challenge, and its link will open.
-  claim not kept.has(result) and is_fair(result)
+  claim not kept.has(result)
+  claim if is_fair(result) returns is_accepted { is_accepted }
 
   var rng = random.new(seed)
   avoided: List<Arrangement> = kept.first() else []
