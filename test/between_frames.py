@@ -105,7 +105,7 @@ def check(tab, url):
     assert coarse["warned"], coarse
 
 
-def main():
+def in_chromium(check):
     names = [os.environ.get("CHROME_PATH"), os.environ.get("CHROME"), "chromium", "google-chrome"]
     chromium = next(filter(None, map(shutil.which, filter(None, names))), None)
     if chromium is None:
@@ -133,4 +133,5 @@ def main():
             browser.wait()
 
 
-main()
+if __name__ == "__main__":
+    in_chromium(check)
