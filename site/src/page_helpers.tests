@@ -74,7 +74,9 @@ fn speck(is_closed: Bool) -> List<Vector> {
 
 pub fn draw_trace(tab: BrowserTab, index: Int) { draw_through(tab, trace_of(index)) }
 
-pub fn draw_speck(tab: BrowserTab) { draw_through(tab, speck(tab.count(css(".stage.closed")) > 0)) }
+pub fn draw_speck(tab: BrowserTab) {
+  draw_through(tab, speck(tab.count(css(".stage.closed")) > 0))
+}
 
 // Moving the pointer along a whole curve takes up to half a minute. So this stores the ticket's
 // trace, speck, trace, speck and trace as link A's unfinished sketches.

@@ -15,7 +15,9 @@ pub fn ChallengeDrafts.sketch_for(self, turn: Turn) -> List<Ink> { @sketches.get
 
 pub fn ChallengeDrafts.keep(edit self, turn: Turn, sketch: List<Ink>) {
   claim @sketch_for(turn) == sketch
-  claim every other: Turn { other == turn or @sketch_for(other) == old @sketch_for(other) }
+  claim every other: Turn {
+    other == turn or @sketch_for(other) == old @sketch_for(other)
+  }
 
   if sketch.is_empty() { _ = @sketches.swap_remove(turn) } else { @sketches[turn] = sketch }
 }
