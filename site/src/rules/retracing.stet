@@ -115,12 +115,7 @@ pub fn overlap_of(ink: [Vector], run: [Vector]) -> Overlap? {
 // This measures to the links between the beads, so that an exact overlap has no gap.
 fn gap_from(place: Vector, run: [Vector]) -> F64 {
   var gap = place.distance_to(run[0])
-  for i in 1..run.size {
-    (link, way) = (run[i] - run[i - 1], place - run[i - 1])
-    if link.length() == 0.0 { continue }
-    gap = min(gap, way.distance_to(link * (way.dot(link) / link.dot(link)).clamp(0.0, 1.0)))
-  }
-
+  for i in 1..run.size { gap = min(gap, place.distance_to_link(run[i - 1], run[i])) }
   gap
 }
 

@@ -14,3 +14,10 @@ pub fn Vector.distance_to(self, other: Vector) -> F64 { (other - self).length() 
 pub fn Vector.degrees_to(self, other: Vector) -> F64 {
   @cross(other).abs().atan2(@dot(other)).to_degrees()
 }
+
+// How far this place is from the nearest on the straight line between two others.
+pub fn Vector.distance_to_link(self, from: Vector, to: Vector) -> F64 {
+  (link, way) = (to - from, self - from)
+  if link.length() == 0.0 { return way.length() }
+  way.distance_to(link * (way.dot(link) / link.dot(link)).clamp(0.0, 1.0))
+}
