@@ -180,6 +180,8 @@ main { display: grid; grid-template-columns: minmax(0, 1fr) 21.5rem; gap: 22px; 
 .reading strong { color: var(--ink); }
 .actions { display: flex; flex-wrap: wrap; gap: 8px; }
 .actions button { flex: 1; min-height: 2.75rem; white-space: nowrap; }
+.tools button { min-width: 0; padding-inline: 0; gap: 5px; }
+.tools [aria-pressed="true"] { background: var(--ink); color: var(--night); }
 .result { display: grid; gap: 14px; outline: none; animation: appear 0.5s; }
 .headline { display: flex; align-items: center; gap: 10px; font: italic 1.2rem var(--font-heading); }
 .stars, .stars span { display: inline-flex; gap: 0.1em; }

@@ -32,6 +32,13 @@ pub fn is_at(tab: BrowserTab, selector: Str, x: F64, y: F64, slack: F64 = 0.2) -
   read_pair(transform.replace("translate(", "").cut(')').0).distance_to(Vector { x, y }) <= slack
 }
 
+// The places of each stroke on the board.
+pub fn ink_on(tab: BrowserTab) -> List<List<Vector>> {
+  List.filled_by(tab.count(css(".ink")), i => places_of(tab, "#board > :nth-child({i + 1} of .ink)"))
+}
+
+pub fn is_erasing(tab: BrowserTab) -> Bool { tab.attribute("Eraser", "aria-pressed") == "true" }
+
 pub fn point_at(tab: BrowserTab, x: Int, y: Int) { tab.point_at(css("#board"), F64(x), F64(y)) }
 
 pub fn draw_through(tab: BrowserTab, places: [Vector]) {

@@ -38,12 +38,18 @@ pub live drawn_features = features_of(lines_of(strokes_of(@round.sketch)))
 
 pub fn change_sketch(change: Edit) {
   pen.lift()
-  before = @round.sketch.size
+  before = copy @round.sketch
   @round.apply(change)
 
   // An edit that does nothing mustn't replace what another tab has kept.
-  if @round.sketch.size != before { keep_sketch(@round.sketch) }
-  if change is not :add(_) { turtle.put_away() }
+  if @round.sketch != before { keep_sketch(@round.sketch) }
+  if change is :clear | :undo | :redo { turtle.put_away() }
+}
+
+pub fn toggle_eraser() {
+  is_wanted = not @round.is_erasing
+  pen.lift()
+  @round.switch_eraser(is_wanted)
 }
 
 fn keep_sketch(sketch: List<Ink>) {

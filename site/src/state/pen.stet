@@ -1,39 +1,66 @@
-// The stroke that's being drawn. It joins the sketch when the pen comes up.
+// The stroke that's being drawn, or the rub that's being made. It changes the round's sketch when
+// the pen comes up.
 import ../rules/pace { Ink, Pace }
+import ../rules/rub { Rub }
 import ../rules/stroke { Point, Stroke }
 import ../rules/vector { Vector }
 import ./game
 
 pub type Holder = pointer(id: Int) | keyboard
+pub type Work = drawing(Stroke, Pace) | rubbing(Rub)
 
 // Only whoever put the pen down can move it or lift it, so a second finger does no harm.
-pub var held: (Holder, Stroke, Pace)? = none
+pub var held: (Holder, Work)? = none
+
+// The ink goes as it's rubbed.
+pub live shown_sketch = if @held is some((_, :rubbing(rub))) {
+  rub.left()
+} else {
+  game.round.sketch
+}
+
+// A rub can't bring back an older sketch, or carry one to another puzzle.
+tested claim if @held is some((_, :rubbing(rub))) {
+  game.round.is_erasing and rub.before == game.round.sketch
+}
 
 pub fn put_down(holder: Holder, place: Vector) {
   // A keyboard's stroke stays open between keys, so a pointer has to be able to take over.
   if holder != :keyboard { let_go(:keyboard) }
-  if @held is none and game.round.is_open() {
-    @held = (holder, Stroke(Point.nearest(place)), Pace(place))
+  if @held is not none or not game.round.is_open() { return }
+  @held = if game.round.is_erasing {
+    (holder, :rubbing(Rub(game.round.sketch, place)))
+  } else {
+    (holder, :drawing(Stroke(Point.nearest(place)), Pace(place)))
   }
 }
 
 pub fn move_to(holder: Holder, place: Vector) {
-  (owner, stroke, pace) = @held else return
-  if owner == holder {
-    @held = (owner, stroke.extended_to(Point.nearest(place)), pace.moved_to(place))
+  if edit @held is some((owner, work)) and owner == holder {
+    match edit work {
+      :drawing(stroke, pace) => {
+        stroke = (copy stroke).extended_to(Point.nearest(place))
+        pace = pace.moved_to(place)
+      }
+      :rubbing(rub) => rub.move_to(place)
+    }
   }
 }
 
 pub fn let_go(holder: Holder) {
-  if @held is some((owner, _, _)) and owner == holder { lift() }
+  if @held is some((owner, _)) and owner == holder { lift() }
 }
 
 pub fn lift() {
-  (holder, stroke, pace) = @held.take() else return
-
-  // The keys can't be pressed more slowly to any effect, even where they jump onto the board.
-  is_too_quick = pace.is_too_quick and holder != :keyboard
-  if stroke.has_moved() { game.change_sketch(:add(Ink { stroke, is_too_quick })) }
+  (holder, work) = @held.take() else return
+  match work {
+    :drawing(stroke, pace) => {
+      // The keys can't be pressed more slowly to any effect, even where they jump onto the board.
+      is_too_quick = pace.is_too_quick and holder != :keyboard
+      if stroke.has_moved() { game.change_sketch(:add(Ink { stroke, is_too_quick })) }
+    }
+    :rubbing(rub) => game.change_sketch(:rub(rub))
+  }
 }
 
 // A keyboard's stroke stays open between keys, and would be lost with the page.

@@ -94,12 +94,14 @@ view Trail() {
 }
 
 view Ink() {
-  for i, ink in game.round.sketch key i {
+  for i, ink in pen.shown_sketch key i {
     <path
       class="ink"
       class.too-quick={ink.is_too_quick and game.round.is_open()}
       d={path_through(ink.stroke.places())}
     />
   }
-  if pen.held is some((_, stroke, _)) { <path class="ink" d={path_through(stroke.places())}/> }
+  if pen.held is some((_, :drawing(stroke, _))) {
+    <path class="ink" d={path_through(stroke.places())}/>
+  }
 }

@@ -55,13 +55,20 @@ pub view SketchPanel() {
 }
 
 view Tools() {
-  <div class="actions">
+  <div class="actions tools">
     <button on.click={game.nudge(0s)}><Icon name={icons.hand}/>"Nudge"</button>
     <button disabled={not game.round.history.can_undo()} on.click={game.change_sketch(:undo)}>
       <Icon name={icons.undo_2}/>"Undo"
     </button>
+    <button
+      aria-pressed={game.round.is_erasing}
+      disabled={game.round.sketch.is_empty()}
+      on.click={game.toggle_eraser()}
+    >
+      <Icon name={icons.eraser}/>"Eraser"
+    </button>
     <button disabled={game.round.sketch.is_empty()} on.click={game.change_sketch(:clear)}>
-      <Icon name={icons.eraser}/>"Clear"
+      <Icon name={icons.trash_2}/>"Clear"
     </button>
   </div>
 }

@@ -1,0 +1,125 @@
+import json
+import test_tabs { BrowserTab, css }
+import ../page_helpers {
+  draw, draw_through, ink_on, is_erasing, kicker, link_a, marks_on, open_game, point_at, roll,
+}
+import ../rules/challenge_drafts { ChallengeDrafts, Turn }
+import ../rules/drafts { Drafts }
+import ../rules/helpers { lineup_a, path, seen_along, stroke_along }
+import ../rules/lineup { puzzle_at }
+import ../rules/link
+import ../rules/tour { levels }
+
+with test_tabs
+
+fn in_fours(route: [Vector]) -> List<Vector> { seen_along(route, 4.0, 4.0) }
+fn ink_along(route: [Vector]) -> Ink { Ink { stroke: stroke_along(in_fours(route)) } }
+fn drag(tab: BrowserTab, corners: [(Int, Int)]) { draw_through(tab, in_fours(path(corners))) }
+fn reading(tab: BrowserTab) -> List<Text> { tab.texts(css(".reading strong")) }
+
+// Moving the pointer along a whole curve is slow, so this opens a level with its trace as the kept
+// sketch. The trace may go on through some more corners.
+fn open_traced(number: Int, beyond: List<(Int, Int)> = []) -> BrowserTab {
+  level = levels[number - 1]
+  var drafts = Drafts {}
+  drafts.keep(level.arrangement, [ink_along(level.puzzle().path + path(beyond))])
+  tab = open_game()
+  tab.store(:local, "sketches", json.encode(drafts))
+  tab.visit("/?puzzle={link.code_for(level.arrangement)}")
+  tab
+}
+
+// The ticket allows a cut's end to be 2 from its place.
+fn is_cut_at(end: Vector?, x: F64, y: F64) -> Bool {
+  end is some(place) and place.distance_to(Vector { x, y }) <= 2.0
+}
+
+test "a tail that spoils a trace can be rubbed out" {
+  set_time_limit(120s)
+  tab = open_traced(1, beyond: [(400, -200)])
+  expect reading(tab) == ["no loops and 3 sharp points"]
+  is_mended = each(false, true)
+  if is_mended {
+    tab.click("Eraser")
+    drag(tab, [(400, -200), (400, -82)])
+    expect ink_on(tab).size == 1 and reading(tab) == ["no loops and 2 sharp points"]
+  }
+
+  roll(tab)
+  expect marks_on(tab) == if is_mended { ["100", "100"] } else { ["91", "66"] }
+}
+
+test "a tap cuts a stroke in two as one step, and a tap on no ink isn't a step" {
+  set_time_limit(120s)
+  tab = open_traced(1)
+  whole = ink_on(tab)
+  tab.click("Eraser")
+  draw(tab, [(0, -64)])
+  cut = ink_on(tab)
+  expect cut.size == 2
+  expect is_cut_at(cut[0].last(), -20.0, -63.0) and is_cut_at(cut[1].first(), 20.0, -63.0)
+  tab.click("Undo")
+  expect ink_on(tab) == whole
+  tab.press("ctrl+shift+z")
+  expect ink_on(tab) == cut
+  draw(tab, [(0, -150)])
+  expect ink_on(tab) == cut
+  tab.click("Undo")
+  expect ink_on(tab) == whole and is_erasing(tab)
+}
+
+test "half of a curve can be rubbed out and drawn again" {
+  set_time_limit(4m)
+  tab = open_traced(4)
+  curve = levels[3].puzzle().path
+  tab.click("Eraser")
+  draw_through(tab, in_fours(curve[curve.size / 2..]))
+  left = ink_on(tab)
+  expect left.size == 1 and is_cut_at(left[0].last(), -20.0, -95.0)
+  expect reading(tab) == ["1 loop and no sharp points"]
+  tab.click("Eraser")
+  from = curve.find_where(place => place.x >= -20.0) else panic("it crosses the board")
+  draw_through(tab, in_fours(curve[from..]))
+  expect reading(tab) == ["2 loops and no sharp points"]
+  roll(tab)
+  expect marks_on(tab) == ["100", "100"]
+}
+
+test "in a challenge, one rub takes two strokes, and the eraser is off on the next puzzle" {
+  set_time_limit(120s)
+  lines = [path([(-100, -180), (-10, -180)]), path([(10, -180), (100, -180)])]
+  var drafts = ChallengeDrafts {}
+  sketch = (lines[..] + [puzzle_at(lineup_a(), 0).path]).map(route => ink_along(route))
+  drafts.keep(Turn { lineup: lineup_a(), index: 0 }, sketch)
+  tab = open_game()
+  tab.store(:local, "challenge-sketches", json.encode(drafts))
+  tab.visit(link_a)
+  before = ink_on(tab)
+  tab.click("Eraser")
+  drag(tab, [(-100, -180), (100, -180)])
+  expect ink_on(tab) == [before[2]]
+  tab.click("Undo")
+  expect ink_on(tab) == before
+  tab.press("ctrl+shift+z")
+  expect is_erasing(tab)
+  roll(tab)
+  expect marks_on(tab) == ["100", "100"]
+  tab.click("Next")
+  expect kicker(tab)[0] == "Puzzle 2 of 5" and not is_erasing(tab)
+  drag(tab, [(0, -180), (20, -180)])
+  expect ink_on(tab) == [path([(0, -180), (20, -180)])]
+}
+
+test "the eraser can't be on while the sketch is blank, and the rest of its rub draws nothing" {
+  set_time_limit(120s)
+  tab = open_game(address: "/?puzzle=road-3-0")
+  tab.press("e")
+  expect tab.is_disabled("Eraser") and not is_erasing(tab)
+  drag(tab, [(-100, 0), (100, 0)])
+  tab.press("e")
+  expect is_erasing(tab)
+  drag(tab, [(-100, 0), (100, 0)])
+  expect ink_on(tab).is_empty() and not is_erasing(tab) and tab.is_disabled("Roll the wheel")
+  tab.click("Undo")
+  expect ink_on(tab) == [path([(-100, 0), (100, 0)])] and not is_erasing(tab)
+}
