@@ -123,3 +123,93 @@ test "the eraser can't be on while the sketch is blank, and the rest of its rub 
   tab.click("Undo")
   expect ink_on(tab) == [path([(-100, 0), (100, 0)])] and not is_erasing(tab)
 }
+
+// This is in one move, which is quick to test.
+fn open_with_line(address: Str = "/") -> BrowserTab {
+  tab = open_game(address: address)
+  draw(tab, [(-100, 0), (100, 0)])
+  tab.press("e")
+  tab
+}
+
+// Gives the place across the board where each stroke begins and ends.
+fn spans(tab: BrowserTab) -> List<(F64, F64)> {
+  ink_on(tab).map(places => (places[0].x, places[places.size - 1].x))
+}
+
+// A place that's between two units leaves no doubt about which side of the reach an end is on.
+fn start_rub(tab: BrowserTab) {
+  tab.point_at(css("#board"), 100.5, 0.0)
+  tab.pointer_down()
+  tab.point_at(css("#board"), 70.5, 0.0)
+}
+
+test "the ink goes during a rub, and whatever interrupts the rub keeps what it took" {
+  set_time_limit(120s)
+  tab = open_with_line()
+  start_rub(tab)
+  expect spans(tab) == [(-100.0, 50.0)]
+  match each("key", "focus", "roll", "reload") {
+    "key" => tab.press("e")
+    "focus" => tab.focus("Help")
+    "roll" => tab.press("r")
+    else => tab.reload()
+  }
+
+  point_at(tab, 0, 0)
+  expect spans(tab) == [(-100.0, 50.0)]
+}
+
+test "a rub that only shortens a stroke is kept, and so is undoing it" {
+  set_time_limit(120s)
+  address = each("/", "/?puzzle=road-2-0", link_a)
+  tab = open_with_line(address: address)
+  start_rub(tab)
+  tab.pointer_up()
+  expect spans(open_game(address: address)) == [(-100.0, 50.0)]
+  tab.click("Undo")
+  tab.reload()
+  expect spans(tab) == [(-100.0, 100.0)] and not is_erasing(tab)
+}
+
+test "a rub that touches no ink doesn't replace what another tab has kept" {
+  tab = open_with_line()
+  draw(open_game(), [(0, 50), (90, 50)])
+  draw(tab, [(0, -100), (90, -100)])
+  tab.reload()
+  expect spans(tab) == [(-100.0, 100.0), (0.0, 90.0)]
+}
+
+test "a second finger rubs nothing, and an interrupted rub is one step" {
+  tab = open_with_line()
+  board = css("#board")
+  tab.finger_down(board, 100.5, 0.0)
+  tab.finger_down(board, -100.0, 0.0, finger: 2)
+  tab.finger_move(board, -50.0, 0.0, finger: 2)
+  tab.finger_up(finger: 2)
+  tab.finger_move(board, 70.5, 0.0)
+  tab.cancel_touch()
+  expect spans(tab) == [(-100.0, 50.0)]
+  tab.click("Undo")
+  expect spans(tab) == [(-100.0, 100.0)]
+}
+
+test "the eraser is off on a puzzle that comes up with a kept sketch" {
+  tab = open_with_line()
+  tab.click("2. The axle")
+  draw(tab, [(0, 50), (90, 50)])
+  tab.click("Eraser")
+  expect is_erasing(tab)
+  tab.click("1. A spot on a tire")
+  expect spans(tab) == [(-100.0, 100.0)] and not is_erasing(tab)
+}
+
+test "rubbing out the turn that was too quick ends its warning, and rubbing elsewhere doesn't" {
+  tab = open_game()
+  draw(tab, [(-160, -120), (0, 0), (120, -160)])
+  tab.press("e")
+  draw(tab, [(-80, -60)])
+  expect tab.count(css(".ink.too-quick")) == 1 and tab.is_visible(css(".warning"))
+  draw(tab, [(0, 0)])
+  expect tab.count(css(".ink")) == 3 and not tab.is_visible(css(".warning"))
+}

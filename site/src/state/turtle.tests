@@ -1,5 +1,5 @@
 import test_tabs { BrowserTab, css, wait }
-import ../page_helpers { draw, is_at, open_game, places_of, point_at }
+import ../page_helpers { draw, ink_on, is_at, is_erasing, open_game, places_of, point_at }
 import ../rules/helpers { path }
 
 with test_tabs
@@ -62,4 +62,51 @@ test "rolling in the middle of a stroke keeps it, and then no key or move can di
   wait(2s)
   expect places_of(tab, ".ink") == path([(0, 0), (90, 0)])
   expect is_at(tab, ".dot", 400.0, -63.7)
+}
+
+test "the up arrow rubs where it would have drawn, as one step" {
+  tab = open_game()
+  press_often(tab, "up", 10)
+  if each(true, false) { tab.press("space") }
+  tab.press("e")
+  press_often(tab, "left", 12)
+  press_often(tab, "up", 3)
+  tab.press("space")
+  expect ink_on(tab) == [path([(-400, -64), (-350, -64)])]
+  tab.press("ctrl+z")
+  expect ink_on(tab) == [path([(-400, -64), (-300, -64)])]
+}
+
+test "Shift moves the eraser without rubbing, and the keys go on from where a rub ended" {
+  tab = open_game()
+  press_often(tab, "up", 20)
+  tab.press("e")
+  press_often(tab, "left", 12)
+  press_often(tab, "up", 1)
+  press_often(tab, "shift+up", 9)
+  press_often(tab, "up", 1)
+  tab.press("space")
+  expect ink_on(tab) == [path([(-400, -64), (-330, -64)]), path([(-280, -64), (-230, -64)])]
+  expect is_at(tab, ".nib", -310.0, -63.7)
+  tab.press("ctrl+z")
+  expect ink_on(tab) == [path([(-400, -64), (-230, -64)])]
+}
+
+test "a rub by keyboard draws nothing after the last of the ink, and then turns the eraser off" {
+  tab = open_game()
+  press_often(tab, "up", 3)
+  tab.press("e")
+  press_often(tab, "left", 12)
+  press_often(tab, "up", 6)
+  tab.press(each("space", "e", "r"))
+  expect ink_on(tab).is_empty() and not is_erasing(tab) and tab.is_disabled("Roll the wheel")
+}
+
+test "holding E down turns the eraser on just once" {
+  tab = open_game()
+  press_often(tab, "up", 3)
+  tab.key_down("e")
+  tab.key_repeat("e")
+  tab.key_up("e")
+  expect is_erasing(tab)
 }
