@@ -101,6 +101,7 @@ main { display: grid; grid-template-columns: minmax(0, 1fr) 21.5rem; gap: 22px; 
 .ink { stroke: var(--ink); stroke-width: 4; }
 .ink.too-quick { stroke: var(--wrong); stroke-dasharray: 9 11; }
 .nib { fill: white; stroke: var(--ink); stroke-width: 2; }
+.eraser { fill: #ffffff1f; stroke: white; stroke-width: 1.5; vector-effect: non-scaling-stroke; }
 .seen { stroke: var(--ink); stroke-width: 1.5; stroke-dasharray: 3 4; }
 .glow { stroke: #ff7a2f; opacity: 0.09; }
 .afterimage { stroke: var(--lamp); opacity: 0.22; }

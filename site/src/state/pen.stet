@@ -5,6 +5,7 @@ import ../rules/rub { Rub }
 import ../rules/stroke { Point, Stroke }
 import ../rules/vector { Vector }
 import ./game
+import ./turtle
 
 pub type Holder = pointer(id: Int) | keyboard
 pub type Work = drawing(Stroke, Pace) | rubbing(Rub)
@@ -22,6 +23,20 @@ pub live shown_sketch = if @held is some((_, :rubbing(rub))) {
 // A rub can't bring back an older sketch, or carry one to another puzzle.
 tested claim if @held is some((_, :rubbing(rub))) {
   game.round.is_erasing and rub.before == game.round.sketch
+}
+
+// Where the pointer is on the board, unless it has left, or the keys have been used since.
+var hover: Vector? = none
+
+pub fn hover_at(place: Vector?) { @hover = place }
+
+// Where the eraser is rubbing, or else where it would begin.
+pub live eraser_place: Vector? = if not game.round.is_erasing {
+  none
+} else if @held is some((_, :rubbing(rub))) {
+  rub.tip
+} else {
+  @hover else turtle.shown?.place
 }
 
 pub fn put_down(holder: Holder, place: Vector) {

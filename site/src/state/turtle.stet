@@ -27,6 +27,7 @@ pub fn press(event: KeyEvent) {
     else => return
   }
 
+  pen.hover_at(none)
   event.prevent_default()
 }
 

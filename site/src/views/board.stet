@@ -2,6 +2,7 @@
 import browser
 import ../rules/closeness { free_gap }
 import ../rules/frame { Frame }
+import ../rules/rub
 import ../rules/vector { Vector }
 import ../state/game
 import ../state/pen
@@ -23,6 +24,7 @@ fn press(event: PointerEvent) {
 }
 
 fn drag(event: PointerEvent) {
+  pen.hover_at(place_under(Vector { x: event.x, y: event.y }, event))
   if pen.held is none { return }
   for pixel in pixels_passed(event) { pen.move_to(:pointer(event.id), place_under(pixel, event)) }
 }
@@ -38,13 +40,15 @@ fn pixels_passed(event: PointerEvent) -> List<Vector> {
 }
 
 pub view Board() {
+  live verb = if game.round.is_erasing { "rubs" } else { "draws" }
+
   <div class="stage" class.closed={@machine.arrangement.track.is_closed()}>
     <svg
       id="board"
       class.open={game.round.is_open()}
       viewBox={@frame.view_box()}
       role="application"
-      aria-label="Drawing board. The up arrow draws, left and right steer, and R rolls the wheel."
+      aria-label="Drawing board. The up arrow {@verb}, left and right steer, and R rolls the wheel."
       tabindex="0"
       on.keydown={turtle.press(event)}
       on.blur={pen.lift()}
@@ -54,6 +58,7 @@ pub view Board() {
       on.pointermove={drag(event)}
       on.pointerup={pen.let_go(:pointer(event.id))}
       on.pointercancel={pen.let_go(:pointer(event.id))}
+      on.pointerleave={pen.hover_at(none)}
     >
       <TrackPicture machine={@machine}/>
       if game.phase != :sketching {
@@ -67,6 +72,9 @@ pub view Board() {
         <Verdicts report={report}/>
       }
       <Dot machine={@machine} step={game.step}/>
+      if pen.eraser_place is some(place) {
+        <circle class="eraser" r={rub.reach} transform={moved_to(place)}/>
+      }
       if game.phase == :sketching and turtle.shown is some(nib) {
         <path
           class="nib"

@@ -74,3 +74,39 @@ test "a stroke ends when the board loses the focus, in case its release is never
   point_at(tab, 90, 90)
   expect places_of(tab, ".ink") == path([(0, 0), (90, 0)]) and tab.is_enabled("Clear")
 }
+
+test "while the eraser is on, a circle shows its reach at the pointer or the keys' nib" {
+  set_time_limit(120s)
+  tab = open_game()
+  eraser = css(".eraser")
+  draw(tab, [(0, 0), (90, 0)])
+  expect not tab.is_visible(eraser)
+  tab.press("e")
+  expect tab.attribute(eraser, "r") == "20" and is_at(tab, ".eraser", 90.0, 0.0)
+  point_at(tab, 45, -100)
+  expect is_at(tab, ".eraser", 45.0, -100.0)
+  tab.press_in(css("#board"), "shift+up")
+  expect is_at(tab, ".eraser", 100.0, 0.0)
+  point_at(tab, 45, 100)
+  tab.pointer_down()
+  point_at(tab, 60, 100)
+  expect is_at(tab, ".eraser", 60.0, 100.0)
+  tab.pointer_up()
+  tab.press("r")
+  expect not tab.is_visible(eraser)
+}
+
+test "the eraser's circle follows the finger that's rubbing, and goes when it's lifted" {
+  tab = open_game()
+  board = css("#board")
+  draw(tab, [(0, 0), (90, 0)])
+  tab.click("Eraser")
+  expect not tab.is_visible(css(".eraser"))
+  tab.finger_down(board, 0.0, 100.0)
+  tab.finger_down(board, 200.0, 100.0, finger: 2)
+  tab.finger_move(board, 250.0, 100.0, finger: 2)
+  expect is_at(tab, ".eraser", 0.0, 100.0)
+  tab.finger_up(finger: 2)
+  tab.finger_up()
+  expect not tab.is_visible(css(".eraser"))
+}
