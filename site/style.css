@@ -336,6 +336,7 @@ dialog.workshop { width: min(52rem, 100vw - 20px); max-width: none; }
   .panel h2, .summary h2 { font-size: 1.35rem; }
   .question { font-size: 0.95rem; }
   main, .reading { min-height: 0; }
+  .tools button { flex-direction: column; gap: 2px; padding-block: 0; font-size: 0.8rem; }
   .closed .hint { inset: 8px 10px auto; max-width: 5.5em; font-size: 0.8rem; }
   .sign, .verdict text { font-size: 22px; }
 }

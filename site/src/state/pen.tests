@@ -49,22 +49,37 @@ test "a tail that spoils a trace can be rubbed out" {
   expect marks_on(tab) == if is_mended { ["100", "100"] } else { ["91", "66"] }
 }
 
+fn press(tab: BrowserTab, label: Str, is_by_finger: Bool) {
+  if is_by_finger { tab.tap(label) } else { tab.click(label) }
+}
+
+fn tap_board(tab: BrowserTab, x: Int, y: Int, is_by_finger: Bool) {
+  if is_by_finger {
+    tab.finger_down(css("#board"), F64(x), F64(y))
+    tab.finger_up()
+  } else {
+    draw(tab, [(x, y)])
+  }
+}
+
 test "a tap cuts a stroke in two as one step, and a tap on no ink isn't a step" {
   set_time_limit(120s)
   tab = open_traced(1)
+  is_phone = each(false, true)
+  if is_phone { tab.resize(320, 640) }
   whole = ink_on(tab)
-  tab.click("Eraser")
-  draw(tab, [(0, -64)])
+  press(tab, "Eraser", is_phone)
+  tap_board(tab, 0, -64, is_phone)
   cut = ink_on(tab)
   expect cut.size == 2
   expect is_cut_at(cut[0].last(), -20.0, -63.0) and is_cut_at(cut[1].first(), 20.0, -63.0)
-  tab.click("Undo")
+  press(tab, "Undo", is_phone)
   expect ink_on(tab) == whole
   tab.press("ctrl+shift+z")
   expect ink_on(tab) == cut
-  draw(tab, [(0, -150)])
+  tap_board(tab, 0, -150, is_phone)
   expect ink_on(tab) == cut
-  tab.click("Undo")
+  press(tab, "Undo", is_phone)
   expect ink_on(tab) == whole and is_erasing(tab)
 }
 

@@ -25,6 +25,14 @@ pub view Help(on.close) {
       " takes a closeness of 30. Two take 50 in both marks, and three take 80 in both."
     </p>
     <p>
+      <strong>"The eraser"</strong>
+      " mends part of a stroke. Turn it on, and drag or tap to rub out the ink inside its circle. "
+      "What's left counts as if you had drawn only that, and Undo takes back a whole rub. Turn it "
+      "off to draw again. While it's on, "
+      <kbd>"↑"</kbd>
+      " rubs where it would have drawn."
+    </p>
+    <p>
       <strong>"An unfinished sketch"</strong>
       " is kept until you roll the wheel: one for each level, one for each challenge, and one for "
       "the last other puzzle that you drew on."

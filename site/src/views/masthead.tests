@@ -1,5 +1,5 @@
 import test_tabs { css }
-import ../page_helpers { draw, open_game, roll }
+import ../page_helpers { draw, is_erasing, open_game, roll }
 import ../rules/tour { levels }
 
 with test_tabs
@@ -61,7 +61,9 @@ test "the help lists the shortcuts, which don't reach the game while it's open" 
   tab.click("Help")
   expect tab.has_text(css("dialog"), "Nudge the wheel")
   expect tab.has_text(css("dialog"), "A challenge is five puzzles with one go at each")
-  tab.press("r")
+  expect tab.has_text(css("dialog"), "The eraser mends part of a stroke")
+  expect tab.has_text(css("dialog"), "Turn the eraser on or off")
+  for key in ["r", "e"] { tab.press(key) }
   tab.click("Close")
-  expect tab.is_enabled("Roll the wheel")
+  expect tab.is_enabled("Roll the wheel") and not is_erasing(tab)
 }

@@ -95,3 +95,21 @@ test "a warning doesn't move the board, even in a window that the panel fills" {
   draw(tab, [(0, 0), (90, 0), (90, 90)])
   expect warned(tab) == (1, true) and tab.bounding_box(css("#board")) == board
 }
+
+test "the four tools fit in one row, with their names and room for a finger" {
+  set_time_limit(120s)
+  tab = open_game()
+  (width, height) = each((320, 640), (640, 320), (1280, 800))
+  tab.resize(width, height)
+  names = tab.texts(css(".tools button"))
+  expect names == ["Nudge", "Undo", "Eraser", "Clear"]
+  var edge = 0.0
+  for name in names {
+    box = tab.bounding_box(name)
+    expect box.x > edge and box.y == tab.bounding_box("Nudge").y
+    expect box.width >= 44.0 and box.height >= 44.0 and not tab.overflows_horizontally(name)
+    edge = box.x + box.width
+  }
+
+  expect edge <= F64(width) and not tab.overflows_horizontally(css("html"))
+}
