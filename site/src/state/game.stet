@@ -33,8 +33,11 @@ tested claim if @round.report is some(report) {
   }
 }
 
+// This is apart, so that the sketch isn't read again when the eraser is switched, or takes nothing.
+live strokes = strokes_of(@round.sketch)
+
 // What the game sees in the sketch, which the player is shown before handing it in.
-pub live drawn_features = features_of(lines_of(strokes_of(@round.sketch)))
+pub live drawn_features = features_of(lines_of(@strokes))
 
 pub fn change_sketch(change: Edit) {
   pen.lift()
