@@ -34,7 +34,10 @@ pub fn is_at(tab: BrowserTab, selector: Str, x: F64, y: F64, slack: F64 = 0.2) -
 
 // The places of each stroke on the board.
 pub fn ink_on(tab: BrowserTab) -> List<List<Vector>> {
-  List.filled_by(tab.count(css(".ink")), i => places_of(tab, "#board > :nth-child({i + 1} of .ink)"))
+  List.filled_by(
+    tab.count(css(".ink")),
+    i => places_of(tab, "#board > :nth-child({i + 1} of .ink)"),
+  )
 }
 
 pub fn is_erasing(tab: BrowserTab) -> Bool { tab.attribute("Eraser", "aria-pressed") == "true" }

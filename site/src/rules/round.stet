@@ -17,6 +17,7 @@ pub type Round {
   pub readonly report: Report? = none,
   pub readonly is_erasing: Bool = false,
 }
+  claim @history.max_steps >= undo_steps
   // The eraser is never on with nothing to rub out, or once the sketch has been handed in.
   claim if @is_erasing { not @sketch.is_empty() and @report is none }
   // The marks are always those of the sketch that's on the board, however quick it was.
@@ -50,6 +51,15 @@ pub fn Round.apply(edit self, change: Edit) {
   claim if @is_open() and change is :rub(rub) { @sketch == rub.left() }
   claim if @is_open() and change is :clear { @sketch.is_empty() }
 
+  // Undo takes back the whole of a rub, and one that takes no ink isn't a step.
+  claim if change is :rub(_) {
+    if @sketch == old @sketch {
+      identical(@history, old @history)
+    } else {
+      undone(@history, @sketch) == old @sketch
+    }
+  }
+
   // Only a blank sketch turns the eraser off, and no edit turns it on.
   claim @is_erasing == (old @is_erasing and not @sketch.is_empty())
 
@@ -63,6 +73,12 @@ pub fn Round.apply(edit self, change: Edit) {
   }
 
   if @sketch.is_empty() { @is_erasing = false }
+}
+
+spec fn undone(history: undo.History<List<Ink>>, sketch: List<Ink>) -> List<Ink> {
+  var steps = history, earlier = sketch
+  _ = steps.undo(edit earlier)
+  earlier
 }
 
 pub fn Round.switch_eraser(edit self, is_on: Bool) {

@@ -13,13 +13,15 @@ pub const reach = 20.0
 type Wear = whole | grazed | gone
 
 // A stroke is rubbed out in specks: one at each bend, and one for each unit across or down between.
-data Speck { place: Vector, point: Point, is_bend: Bool, wear: Wear = :whole }
+type Speck { place: Vector, point: Point, is_bend: Bool, wear: Wear = :whole }
+  claim @point == Point.nearest(@place)
 
 pub type Rub {
   pub readonly before: List<Ink>,
   pub readonly tip: Vector,
   specks: List<List<Speck>>,  // Those of each stroke.
 }
+  claim @specks.size == @before.size
 
 pub fn Rub.new(sketch: [Ink], start: Vector) -> Rub {
   var rub = Rub { before: sketch, tip: start, specks: sketch.map(ink => specks_of(ink.stroke)) }
@@ -29,6 +31,9 @@ pub fn Rub.new(sketch: [Ink], start: Vector) -> Rub {
 
 // The eraser goes in a straight line, however far apart the places that it's seen at are.
 pub fn Rub.move_to(edit self, place: Vector) {
+  claim @before == old @before and identical(@tip, place)
+  claim every i, specks in @specks { is_swept(old @specks[i], specks, old @tip, place) }
+
   for edit specks in @specks { sweep(edit specks, @tip, place) }
   @tip = place
 }
@@ -58,7 +63,18 @@ fn speck_at(place: Vector, is_bend: Bool) -> Speck {
   Speck { place, point: Point.nearest(place), is_bend }
 }
 
+// A move takes just the specks that it passes within 20 of. None moves, and none comes back.
+spec fn is_swept(before: [Speck], after: [Speck], from: Vector, to: Vector) -> Bool {
+  after.size == before.size and every i, speck in after {
+    identical(speck, Speck { ..before[i], wear: speck.wear })
+      and (speck.wear == :gone)
+        == (before[i].wear == :gone or speck.place.distance_to_link(from, to) <= 20.0)
+  }
+}
+
 fn sweep(edit specks: List<Speck>, from: Vector, to: Vector) {
+  claim is_swept(old specks, specks, from, to)
+
   for edit speck in specks {
     if speck.wear == :gone { continue }
     gap = speck.place.distance_to_link(from, to)
@@ -71,6 +87,19 @@ fn sweep(edit specks: List<Speck>, from: Vector, to: Vector) {
 }
 
 fn pieces_of(ink: Ink, specks: [Speck]) -> List<Ink> {
+  // A stroke that isn't touched stays as it is, with any warning.
+  spec is_touched = any speck in specks { speck.wear == :gone }
+  claim is_touched or result == [ink]
+
+  // A piece only has places where there's still ink, and a rub never brings on a warning.
+  claim every piece in result {
+    not is_touched or every point in piece.stroke.points() {
+      any speck in specks { speck.point == point and speck.wear != :gone }
+    }
+  }
+
+  claim every piece in result { ink.is_too_quick or not piece.is_too_quick }
+
   if specks.all(speck => speck.wear != :gone) { return [ink] }
   spared_runs(specks)
     .map(((first, last)) => stroke_over(specks[first..=last]))
@@ -80,9 +109,37 @@ fn pieces_of(ink: Ink, specks: [Speck]) -> List<Ink> {
 
 // The first and the last whole speck of each stretch in which none has gone.
 fn spared_runs(specks: [Speck]) -> List<(Int, Int)> {
+  claim every (first, last) in result {
+    0 <= first <= last < specks.size and every i in first..=last { specks[i].wear != :gone }
+  }
+
+  // No whole speck is left out, or used twice, and a stroke is only cut where one has gone.
+  claim every i, speck in specks {
+    speck.wear != :whole or any (first, last) in result { first <= i <= last }
+  }
+
+  claim every n in 1..result.size {
+    any i in result[n - 1].1 + 1..result[n].0 { specks[i].wear == :gone }
+  }
+
   var runs = List<(Int, Int)>()
   var is_cut = true
   for i, speck in specks {
+    invariant every (first, last) in runs {
+      0 <= first <= last < i and every j in first..=last { specks[j].wear != :gone }
+    }
+
+    invariant every j in 0..i {
+      specks[j].wear != :whole or any (first, last) in runs { first <= j <= last }
+    }
+
+    invariant every n in 1..runs.size {
+      any j in runs[n - 1].1 + 1..runs[n].0 { specks[j].wear == :gone }
+    }
+
+    invariant is_cut
+      == (runs.is_empty() or any j in runs[runs.size - 1].1 + 1..i { specks[j].wear == :gone })
+
     match speck.wear {
       :gone => is_cut = true
       :grazed => {}
@@ -97,6 +154,10 @@ fn spared_runs(specks: [Speck]) -> List<(Int, Int)> {
 }
 
 fn stroke_over(run: [Speck]) -> Stroke {
+  claim every point in result.points() {
+    any speck in run { speck.point == point }
+  }
+
   var stroke = Stroke(run[0].point)
   for speck in run {
     if speck.is_bend { stroke = stroke.extended_to(speck.point) }

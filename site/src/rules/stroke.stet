@@ -12,6 +12,9 @@ pub type Coordinate = Int where -farthest <= it <= farthest
 pub data Point { x: Coordinate, y: Coordinate }
 
 pub fn Point.nearest(place: Vector) -> Point {
+  claim if place.x.abs() <= 4000.0 { (F64(result.x) - place.x).abs() <= 0.501 }
+  claim if place.y.abs() <= 4000.0 { (F64(result.y) - place.y).abs() <= 0.501 }
+
   Point { x: coordinate(place.x), y: coordinate(place.y) }
 }
 
@@ -33,6 +36,8 @@ pub Stroke is Json
 pub fn Stroke.new(start: Point) -> Stroke { Stroke { tip: start } }
 
 pub fn Stroke.has_moved(self) -> Bool { not @bends.is_empty() }
+
+pub spec fn Stroke.points(self) -> [Point] { @bends + [@tip] }
 
 pub fn Stroke.places(self) -> List<Vector> { (@bends + [@tip]).map(point => point.place()) }
 
