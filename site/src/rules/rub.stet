@@ -8,23 +8,23 @@ import ./vector { Vector }
 
 pub const reach = 20.0
 
-// A speck is grazed if it's out of reach, but wouldn't be once it was rounded. No piece ends there,
+// A grain is grazed if it's out of reach, but wouldn't be once it was rounded. No piece ends there,
 // or a second tap on the same spot would find ink to take.
 type Wear = whole | grazed | gone
 
-// A stroke is rubbed out in specks: one at each bend, and one for each unit across or down between.
-type Speck { place: Vector, point: Point, is_bend: Bool, wear: Wear = :whole }
+// A stroke is rubbed out in grains: one at each bend, and one for each unit across or down between.
+type Grain { place: Vector, point: Point, is_bend: Bool, wear: Wear = :whole }
   claim @point == Point.nearest(@place)
 
 pub type Rub {
   pub readonly before: List<Ink>,
   pub readonly tip: Vector,
-  specks: List<List<Speck>>,  // Those of each stroke.
+  grains: List<List<Grain>>,  // Those of each stroke.
 }
-  claim @specks.size == @before.size
+  claim @grains.size == @before.size
 
 pub fn Rub.new(sketch: [Ink], start: Vector) -> Rub {
-  var rub = Rub { before: sketch, tip: start, specks: sketch.map(ink => specks_of(ink.stroke)) }
+  var rub = Rub { before: sketch, tip: start, grains: sketch.map(ink => grains_of(ink.stroke)) }
   rub.move_to(start)
   rub
 }
@@ -32,115 +32,115 @@ pub fn Rub.new(sketch: [Ink], start: Vector) -> Rub {
 // The eraser goes in a straight line, however far apart the places that it's seen at are.
 pub fn Rub.move_to(edit self, place: Vector) {
   claim @before == old @before and identical(@tip, place)
-  claim every i, specks in @specks { is_swept(old @specks[i], specks, old @tip, place) }
+  claim every i, grains in @grains { is_swept(old @grains[i], grains, old @tip, place) }
 
-  for edit specks in @specks { sweep(edit specks, @tip, place) }
+  for edit grains in @grains { sweep(edit grains, @tip, place) }
   @tip = place
 }
 
 // The sketch as it is now, with each stroke's pieces where that stroke was.
 pub fn Rub.left(self) -> List<Ink> {
   var left = List<Ink>()
-  for i, ink in @before { left.append(pieces_of(ink, @specks[i])) }
+  for i, ink in @before { left.append(pieces_of(ink, @grains[i])) }
   left
 }
 
-fn specks_of(stroke: Stroke) -> List<Speck> {
+fn grains_of(stroke: Stroke) -> List<Grain> {
   bends = stroke.places()
-  var specks: List<Speck> = [speck_at(bends[0], true)]
+  var grains: List<Grain> = [grain_at(bends[0], true)]
   for i in 1..bends.size {
     link = bends[i] - bends[i - 1]
     steps = max(link.x.abs(), link.y.abs()).to_int_clamped()
     for step in 1..=steps {
-      specks.push(speck_at(bends[i - 1] + link * F64(step) / F64(steps), step == steps))
+      grains.push(grain_at(bends[i - 1] + link * F64(step) / F64(steps), step == steps))
     }
   }
 
-  specks
+  grains
 }
 
-fn speck_at(place: Vector, is_bend: Bool) -> Speck {
-  Speck { place, point: Point.nearest(place), is_bend }
+fn grain_at(place: Vector, is_bend: Bool) -> Grain {
+  Grain { place, point: Point.nearest(place), is_bend }
 }
 
-// A move takes just the specks that it passes within 20 of. None moves, and none comes back.
-spec fn is_swept(before: [Speck], after: [Speck], from: Vector, to: Vector) -> Bool {
-  after.size == before.size and every i, speck in after {
-    identical(speck, Speck { ..before[i], wear: speck.wear })
-      and (speck.wear == :gone)
-        == (before[i].wear == :gone or speck.place.distance_to_link(from, to) <= 20.0)
+// A move takes just the grains that it passes within 20 of. None moves, and none comes back.
+spec fn is_swept(before: [Grain], after: [Grain], from: Vector, to: Vector) -> Bool {
+  after.size == before.size and every i, grain in after {
+    identical(grain, Grain { ..before[i], wear: grain.wear })
+      and (grain.wear == :gone)
+        == (before[i].wear == :gone or grain.place.distance_to_link(from, to) <= 20.0)
   }
 }
 
-fn sweep(edit specks: List<Speck>, from: Vector, to: Vector) {
-  claim is_swept(old specks, specks, from, to)
+fn sweep(edit grains: List<Grain>, from: Vector, to: Vector) {
+  claim is_swept(old grains, grains, from, to)
 
-  for edit speck in specks {
-    if speck.wear == :gone { continue }
-    gap = speck.place.distance_to_link(from, to)
+  for edit grain in grains {
+    if grain.wear == :gone { continue }
+    gap = grain.place.distance_to_link(from, to)
     if gap <= reach {
-      speck.wear = :gone
-    } else if gap <= reach + 1.0 and speck.point.place().distance_to_link(from, to) <= reach {
-      speck.wear = :grazed
+      grain.wear = :gone
+    } else if gap <= reach + 1.0 and grain.point.place().distance_to_link(from, to) <= reach {
+      grain.wear = :grazed
     }
   }
 }
 
-fn pieces_of(ink: Ink, specks: [Speck]) -> List<Ink> {
+fn pieces_of(ink: Ink, grains: [Grain]) -> List<Ink> {
   // A stroke that isn't touched stays as it is, with any warning.
-  spec is_touched = any speck in specks { speck.wear == :gone }
+  spec is_touched = any grain in grains { grain.wear == :gone }
   claim is_touched or result == [ink]
 
   // A piece only has places where there's still ink, and a rub never brings on a warning.
   claim every piece in result {
     not is_touched or every point in piece.stroke.points() {
-      any speck in specks { speck.point == point and speck.wear != :gone }
+      any grain in grains { grain.point == point and grain.wear != :gone }
     }
   }
 
   claim every piece in result { ink.is_too_quick or not piece.is_too_quick }
 
-  if specks.all(speck => speck.wear != :gone) { return [ink] }
-  spared_runs(specks)
-    .map(((first, last)) => stroke_over(specks[first..=last]))
+  if grains.all(grain => grain.wear != :gone) { return [ink] }
+  spared_runs(grains)
+    .map(((first, last)) => stroke_over(grains[first..=last]))
     .filter(stroke => stroke.has_moved())
     .map(stroke => Ink { stroke, is_too_quick: ink.is_too_quick and has_quick_turn(stroke) })
 }
 
-// The first and the last whole speck of each stretch in which none has gone.
-fn spared_runs(specks: [Speck]) -> List<(Int, Int)> {
+// The first and the last whole grain of each stretch in which none has gone.
+fn spared_runs(grains: [Grain]) -> List<(Int, Int)> {
   claim every (first, last) in result {
-    0 <= first <= last < specks.size and every i in first..=last { specks[i].wear != :gone }
+    0 <= first <= last < grains.size and every i in first..=last { grains[i].wear != :gone }
   }
 
-  // No whole speck is left out, or used twice, and a stroke is only cut where one has gone.
-  claim every i, speck in specks {
-    speck.wear != :whole or any (first, last) in result { first <= i <= last }
+  // No whole grain is left out, or used twice, and a stroke is only cut where one has gone.
+  claim every i, grain in grains {
+    grain.wear != :whole or any (first, last) in result { first <= i <= last }
   }
 
   claim every n in 1..result.size {
-    any i in result[n - 1].1 + 1..result[n].0 { specks[i].wear == :gone }
+    any i in result[n - 1].1 + 1..result[n].0 { grains[i].wear == :gone }
   }
 
   var runs = List<(Int, Int)>()
   var is_cut = true
-  for i, speck in specks {
+  for i, grain in grains {
     invariant every (first, last) in runs {
-      0 <= first <= last < i and every j in first..=last { specks[j].wear != :gone }
+      0 <= first <= last < i and every j in first..=last { grains[j].wear != :gone }
     }
 
     invariant every j in 0..i {
-      specks[j].wear != :whole or any (first, last) in runs { first <= j <= last }
+      grains[j].wear != :whole or any (first, last) in runs { first <= j <= last }
     }
 
     invariant every n in 1..runs.size {
-      any j in runs[n - 1].1 + 1..runs[n].0 { specks[j].wear == :gone }
+      any j in runs[n - 1].1 + 1..runs[n].0 { grains[j].wear == :gone }
     }
 
     invariant is_cut
-      == (runs.is_empty() or any j in runs[runs.size - 1].1 + 1..i { specks[j].wear == :gone })
+      == (runs.is_empty() or any j in runs[runs.size - 1].1 + 1..i { grains[j].wear == :gone })
 
-    match speck.wear {
+    match grain.wear {
       :gone => is_cut = true
       :grazed => {}
       :whole => {
@@ -153,14 +153,14 @@ fn spared_runs(specks: [Speck]) -> List<(Int, Int)> {
   runs
 }
 
-fn stroke_over(run: [Speck]) -> Stroke {
+fn stroke_over(run: [Grain]) -> Stroke {
   claim every point in result.points() {
-    any speck in run { speck.point == point }
+    any grain in run { grain.point == point }
   }
 
   var stroke = Stroke(run[0].point)
-  for speck in run {
-    if speck.is_bend { stroke = stroke.extended_to(speck.point) }
+  for grain in run {
+    if grain.is_bend { stroke = stroke.extended_to(grain.point) }
   }
 
   stroke.extended_to(run[run.size - 1].point)
