@@ -44,6 +44,7 @@ pub fn pair_up(truth: [Vector], drawn: [Vector]) -> Pairing {
       every other in drawn { keeps_its_chance(place, other, pairs, true_left, drawn_left) }
     } by {
       if is_served(place, other, pairs_before) {
+        // Adding a pair takes none away.
         prove is_served(place, other, pairs)
       } else if is_near(place, other) {
         prove true_before.count_of(place) > 0 and drawn_before.count_of(other) > 0

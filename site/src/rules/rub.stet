@@ -129,14 +129,6 @@ fn spared_runs(grains: [Grain]) -> List<(Int, Int)> {
       0 <= first <= last < i and every j in first..=last { grains[j].wear != :gone }
     }
 
-    invariant every j in 0..i {
-      grains[j].wear != :whole or any (first, last) in runs { first <= j <= last }
-    }
-
-    invariant every n in 1..runs.size {
-      any j in runs[n - 1].1 + 1..runs[n].0 { grains[j].wear == :gone }
-    }
-
     invariant is_cut
       == (runs.is_empty() or any j in runs[runs.size - 1].1 + 1..i { grains[j].wear == :gone })
 

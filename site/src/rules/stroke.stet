@@ -93,5 +93,7 @@ proof fn parallels_agree(ux: Int, uy: Int, vx: Int, vy: Int, wx: Int, wy: Int) {
 
   // Each cross product is a multiple of the other, so they are zero together.
   prove vx * (ux * wy - uy * wx) == wx * (ux * vy - uy * vx)
+
+  // This one is for when v and w are upright, and the first says nothing.
   prove vy * (ux * wy - uy * wx) == wy * (ux * vy - uy * vx)
 }
