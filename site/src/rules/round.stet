@@ -52,6 +52,7 @@ pub fn Round.apply(edit self, change: Edit) {
   claim if @is_open() and change is :clear { @sketch.is_empty() }
 
   // Undo takes back the whole of a rub, and one that takes no ink isn't a step.
+  claim if @is_open() and change is :undo { @sketch == undone(old @history, old @sketch) }
   claim if change is :rub(_) {
     if @sketch == old @sketch {
       identical(@history, old @history)
