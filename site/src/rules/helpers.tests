@@ -95,6 +95,30 @@ pub fn stretch_of(route: [Vector], from: Int, to: Int) -> List<Vector> {
   seen_along(places[from..=min(to, places.size - 1)], 3.0, 3.0)
 }
 
+// A puzzle's curve, with a place for each unit of distance from the dot.
+pub type Curve { places: List<Vector>, is_closed: Bool }
+
+pub fn Curve.new(puzzle: Puzzle) -> Curve {
+  Curve { places: seen_along(puzzle.path, 1.0, 1.0), is_closed: puzzle.line.is_closed }
+}
+
+pub fn Curve.length(self) -> Int { @places.size - 1 }
+
+// How far along the curve it comes nearest to a place.
+pub fn Curve.distance_at(self, place: Vector) -> Int {
+  List.filled_by(@length(), i => i).min_by(i => @places[i].distance_to(place))
+    else panic("it has no length")
+}
+
+// An exact trace between two distances, with 4 between places. On a closed curve, they may be in
+// other laps. On an open one, it stops at the curve's ends.
+pub fn Curve.traced(self, from: Int, to: Int) -> List<Vector> {
+  List.filled_by((to - from).ceil_div(4) + 1, i => {
+    distance = min(from + 4 * i, to)
+    @places[if @is_closed { distance.floor_mod(@length()) } else { distance.clamp(0, @length()) }]
+  })
+}
+
 pub fn shifted(route: [Vector], by_x: F64, by_y: F64) -> List<Vector> {
   route.map(place => place + Vector { x: by_x, y: by_y })
 }

@@ -1,7 +1,7 @@
 // The page says to use as many strokes as you like. These tests lift the pen, and put it down
 // again.
 import random
-import ./helpers { path, puzzles_with_reach, ring, road, seen_along, stroke_along }
+import ./helpers { Curve, path, puzzles_with_reach, ring, road, seen_along, stroke_along }
 import ./marks { Marks, report_on }
 import ./puzzle { Puzzle }
 import ./tour { levels }
@@ -159,4 +159,13 @@ test "a trace of any level keeps its marks if the second stroke goes back over 2
       expect (case, marks_for(puzzle, strokes)) == (case, full_marks)
     }
   }
+}
+
+test "a slipped click leaves the point of two coins alone, where the trace begins and ends" {
+  puzzle = levels[13].puzzle()
+  curve = Curve(puzzle)
+  tip = curve.distance_at(Vector { y: 98.0 })
+  var strokes = [curve.traced(tip, tip + curve.length()), path([(0, 133), (each(1, 10), 133)])]
+  strokes.swap(0, each(0, 1))
+  expect marks_for(puzzle, strokes) == Marks { closeness: 99, shape: 100 }
 }
