@@ -96,7 +96,7 @@ pub fn stretch_of(route: [Vector], from: Int, to: Int) -> List<Vector> {
 }
 
 // A puzzle's curve, with a place for each unit of distance from the dot.
-pub type Curve { places: List<Vector>, is_closed: Bool }
+pub data Curve { places: List<Vector>, is_closed: Bool }
 
 pub fn Curve.new(puzzle: Puzzle) -> Curve {
   Curve { places: seen_along(puzzle.path, 1.0, 1.0), is_closed: puzzle.line.is_closed }
@@ -108,6 +108,12 @@ pub fn Curve.length(self) -> Int { @places.size - 1 }
 pub fn Curve.distance_at(self, place: Vector) -> Int {
   List.filled_by(@length(), i => i).min_by(i => @places[i].distance_to(place))
     else panic("it has no length")
+}
+
+// The places where the dot dips, which are its sharp points or the far ends of its loops.
+pub fn dips_of(puzzle: Puzzle) -> List<Vector> {
+  track = puzzle.arrangement().track
+  List.filled_by(track.dips(), dip => puzzle.path[(2 * dip + 1) * track.wheel_teeth() / 2])
 }
 
 // An exact trace between two distances, with 4 between places. On a closed curve, they may be in

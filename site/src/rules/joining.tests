@@ -1,7 +1,8 @@
 // The page says to use as many strokes as you like. These tests lift the pen, and put it down
 // again.
+import math { tau }
 import random
-import ./helpers { Curve, path, puzzles_with_reach, ring, road, seen_along, stroke_along }
+import ./helpers { Curve, dips_of, path, puzzles_with_reach, ring, road, seen_along, stroke_along }
 import ./marks { Marks, report_on }
 import ./puzzle { Puzzle }
 import ./tour { levels }
@@ -62,7 +63,10 @@ fn jumbled(route: [Vector], cut_count: Int, seed: Int) -> List<List<Vector>> {
   var rng = random.new(seed)
   var cuts = List<Int>()
   for _ in 0..cut_count { cuts.push(rng.below(route.size)) }
-  var pieces = cut_at(route, cuts)
+  in_any_order(cut_at(route, cuts), edit rng)
+}
+
+fn in_any_order(take pieces: List<List<Vector>>, edit rng: random.Rng) -> List<List<Vector>> {
   rng.shuffle(edit pieces)
   for edit piece in pieces {
     if rng.chance(0.5) { piece.reverse() }
@@ -168,4 +172,39 @@ test "a slipped click leaves the point of two coins alone, where the trace begin
   var strokes = [curve.traced(tip, tip + curve.length()), path([(0, 133), (each(1, 10), 133)])]
   strokes.swap(0, each(0, 1))
   expect marks_for(puzzle, strokes) == Marks { closeness: 99, shape: 100 }
+}
+
+// A dot or a line that begins within 60 of a place, and keeps clear of the curve's ink.
+fn stray_near(place: Vector, curve: Curve, edit rng: random.Rng) -> List<Vector> {
+  loop {
+    from = place + clock_hand(tau * rng.float()) * 60.0 * rng.float()
+    length = 1.5 + [0.0, 30.0, 150.0][rng.below(3)] * rng.float()
+    mark = seen_along([from, from + clock_hand(tau * rng.float()) * length], 2.0, 2.0)
+    if mark.all(it => curve.places.all(ink => ink.distance_to(it) > 5.0)) { return mark }
+  }
+}
+
+test "no mark that keeps clear of the ink takes a sharp point away from ends that meet exactly" {
+  set_time_limit(120s)
+  var rng = random.new(each(0..4))
+  for puzzle in puzzles_with_reach(4) {
+    (curve, tips) = (Curve(puzzle), dips_of(puzzle))
+    for _ in 0..6 {
+      tip = tips[rng.below(tips.size)]
+      (lifted, lap) = (curve.distance_at(tip), curve.length())
+      trace: List<List<Vector>> = if not curve.is_closed {
+        [curve.traced(0, lifted), curve.traced(lifted, lap)]
+      } else if rng.chance(0.5) {
+        [curve.traced(lifted, lifted + lap)]
+      } else {
+        [curve.traced(lifted - lap / 3, lifted), curve.traced(lifted, lifted - lap / 3 + lap)]
+      }
+
+      mark = stray_near(tip, curve, edit rng)
+      strokes = in_any_order(trace + [mark], edit rng)
+      calls = report_on(strokes.map(stroke_along), puzzle).sharp_points
+      case = (puzzle.arrangement(), mark.first(), mark.last())
+      expect (case, calls.count(call => call.verdict == :found)) == (case, tips.size)
+    }
+  }
 }
