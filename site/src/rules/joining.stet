@@ -1,7 +1,9 @@
 // Turns strokes into the lines that the player meant, so that loops and sharp points can be read
 // from them. Lifting the pen mustn't lose one, or make one up, and nor must going over the ink.
 import ./line { Line, beads_along, length_of, spacing }
-import ./retracing { goes_along, is_all_over, overlap_of, passes_by, repeat_from, split_retraces }
+import ./retracing {
+  goes_along, is_all_over, overlap_of, passes_by, repeat_from, split_retraces, touches,
+}
 import ./vector { Vector, clock_hand }
 
 // A pen that stays this near to where it has been is only trembling.
@@ -10,6 +12,9 @@ const slack = 5.0
 // Two ends are joined if they're this near. Ends that run past each other are trimmed first, and
 // each bead that's trimmed counts as one unit of distance.
 const widest_seam = 30
+
+// Ends meet exactly if they're no further apart than rounding to whole units can make them.
+const same_place = 1.5
 
 // A line with fewer beads than this is a single loop or a slip, and not a whole closed curve.
 const shortest_circuit = 40
@@ -123,6 +128,7 @@ fn partners_among(runs: [List<Vector>], joins: Joins) -> Map<Int, (Int, Seam)> {
     }
   }
 
+  choices = without_strays(choices, runs)
   choices.sort_by(((a, b, seam)) => {
     seam.cost
       + if seam.kind == :overlap { 0.0 } else { doubling_back * alikeness(runs[a], runs[b]) }
@@ -151,6 +157,21 @@ fn partners_among(runs: [List<Vector>], joins: Joins) -> Map<Int, (Int, Seam)> {
   }
 
   partners
+}
+
+// Ends that meet exactly may have to wait, to make a corner or to close a line. Meanwhile, neither
+// may be taken by a run that doesn't touch its own.
+fn without_strays(choices: [(Int, Int, Seam)], runs: [List<Vector>]) -> List<(Int, Int, Seam)> {
+  var met = Set<Int>()
+  for (a, b, _) in choices {
+    can_join = b != other_end(a) or runs[a].size >= shortest_circuit
+    if can_join and runs[a][0].distance_to(runs[b][0]) <= same_place {
+      met.add(a)
+      met.add(b)
+    }
+  }
+
+  choices.filter(((a, b, _)) => not (met.has(a) or met.has(b)) or touches(runs[a], runs[b]))
 }
 
 // A seam moves ink, which can take it off the ink that it was over. So a retrace is only joined to

@@ -8,6 +8,9 @@ const reach = 12.0
 // A run's beads stop short of the very tip of a sharp point.
 const reach_at_tip = 18.0
 
+// Ink is 4 wide, so it surely touches other ink that's this near.
+const touching = 3.0
+
 // A pen that goes over a bend may cut it short by this many beads.
 const shortcut = 12
 
@@ -72,6 +75,11 @@ pub fn split_retraces(
 }
 
 pub fn is_all_over(ink: [Vector], run: [Vector]) -> Bool { ink.all(bead => is_over(bead, run)) }
+
+pub fn touches(ink: [Vector], run: [Vector]) -> Bool {
+  // is_over is the quicker test, and rules out most beads.
+  ink.any(bead => is_over(bead, run) and gap_from(bead, run) <= touching)
+}
 
 // Follows ink along another run from the start of both, for as long as it keeps beside that and
 // goes the same way. For each bead of the ink, gives the first of the run's that it can be beside.
