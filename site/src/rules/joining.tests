@@ -208,3 +208,21 @@ test "no mark that keeps clear of the ink takes a sharp point away from ends tha
     }
   }
 }
+
+test "a trace keeps a sharp point that it begins about 20 before, and ends about 20 past" {
+  (number, tip, past) =
+    each((8, Vector { x: 255.0, y: 147.0 }, 18), (13, Vector { x: 281.0, y: 91.0 }, 14))
+  puzzle = levels[number - 1].puzzle()
+  curve = Curve(puzzle)
+  at = curve.distance_at(tip)
+  expect marks_for(puzzle, [curve.traced(at - 22, at + curve.length() + past)]) == full_marks
+}
+
+test "a deltoid keeps a sharp point that two strokes overlap across" {
+  puzzle = levels[7].puzzle()
+  curve = Curve(puzzle)
+  lifted = curve.distance_at(Vector { x: 237.0, y: 134.0 })
+  resumed = curve.distance_at(Vector { x: 242.0, y: 141.0 })
+  strokes = [curve.traced(0, lifted), curve.traced(resumed, curve.length())]
+  expect marks_for(puzzle, strokes) == full_marks
+}
