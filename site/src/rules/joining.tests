@@ -226,3 +226,46 @@ test "a deltoid keeps a sharp point that two strokes overlap across" {
   strokes = [curve.traced(0, lifted), curve.traced(resumed, curve.length())]
   expect marks_for(puzzle, strokes) == full_marks
 }
+
+// Traces a whole curve with ends that overlap from one distance to another. A closed curve can be
+// one stroke, and an open one takes two.
+fn overlapped(curve: Curve, from: Int, to: Int, is_lifted: Bool) -> List<List<Vector>> {
+  lap = curve.length()
+  if not curve.is_closed { return [curve.traced(0, to), curve.traced(from, lap)] }
+  if not is_lifted { return [curve.traced(from, to + lap)] }
+  [curve.traced(from - lap / 2, to), curve.traced(from, from - lap / 2 + lap)]
+}
+
+test "an exact trace of any level keeps a sharp point, however its ends overlap across it" {
+  set_time_limit(120s)
+  puzzle = each(levels.filter(it => it.arrangement.sharp_point_count() > 0)).puzzle()
+  curve = Curve(puzzle)
+  tip = curve.distance_at(dips_of(puzzle)[0])
+  for before in 0..=33 by 3 {
+    for past in 0..=33 by 3 {
+      strokes = overlapped(curve, tip - before, tip + past, (before + past) % 2 == 0)
+      case = (puzzle.arrangement(), before, past)
+      expect (case, marks_for(puzzle, strokes)) == (case, full_marks)
+    }
+  }
+}
+
+test "an exact trace of any puzzle keeps its marks, wherever it begins and however it overlaps" {
+  set_time_limit(120s)
+  for seed, puzzle in puzzles_with_reach(each(0..=8)) {
+    var rng = random.new(seed)
+    (curve, dips) = (Curve(puzzle), dips_of(puzzle))
+    for longest in [30, 80, curve.length()] {
+      middle = if longest <= 80 and rng.choice(dips) is some(dip) {
+        curve.distance_at(dip)
+      } else {
+        rng.below(curve.length())
+      }
+
+      (from, to) = (middle - rng.below(longest), middle + rng.below(longest))
+      strokes = in_any_order(overlapped(curve, from, to, rng.chance(0.5)), edit rng)
+      case = (puzzle.arrangement(), from, to)
+      expect (case, marks_for(puzzle, strokes)) == (case, full_marks)
+    }
+  }
+}
