@@ -28,6 +28,9 @@ const doubling_back = 8.0
 // An overlap of this many beads can't be mistaken for a crossing, even if the ink bends there.
 const long_overlap = 12
 
+// Two ends that turn back this near to each other have gone through the same sharp point.
+const shared_tip = 12.0
+
 // At an overlap, the beads that are trimmed only go over others that are kept.
 type Kind = overlap | straight_on | corner
 
@@ -224,10 +227,29 @@ fn overlap_seam(first: [Vector], second: [Vector]) -> Seam? {
 
 // Ends that meet and then never part make no sharp point, since one only goes back over the other.
 fn meeting_seam(first: [Vector], second: [Vector]) -> Seam? {
-  seam = try best_seam(first, second)
+  seam = at_shared_tip(first, second, try best_seam(first, second))
   (a, b) = (first.reversed()[seam.from_first..], second[seam.from_second..])
   if are_in_line(a, b) { return Seam { ..seam, kind: :straight_on } }
   if alikeness(a, b) > 0.5 and (goes_along(a, b) or goes_along(b, a)) { none } else { seam }
+}
+
+// Ends that overlap across a sharp point lie side by side, as if they met there. Joining them so
+// would fold the point into a zigzag, so they're trimmed back to the tip that they both turn at.
+fn at_shared_tip(first: [Vector], second: [Vector], seam: Seam) -> Seam {
+  backward = first.reversed()
+  from_first = first_turn(backward, seam.from_first) else return seam
+  from_second = first_turn(second, seam.from_second) else return seam
+  if backward[from_first].distance_to(second[from_second]) > shared_tip { return seam }
+  Seam { ..seam, from_first, from_second }
+}
+
+// The bead at which a run turns back toward one near its end, if it does so soon after that one.
+fn first_turn(run: [Vector], from: Int) -> Int? {
+  for i in from + 1..min(from + widest_seam, run.size / 2) {
+    if run[i + 1].distance_to(run[from]) < run[i].distance_to(run[from]) { return i }
+  }
+
+  none
 }
 
 fn best_seam(first: [Vector], second: [Vector]) -> Seam? {
