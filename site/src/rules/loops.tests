@@ -1,7 +1,11 @@
 // A star crosses itself, but it has no loops, even when it's drawn a little unevenly.
 import math { tau }
-import ./helpers { Curve, path, seen_along, stroke_along }
-import ./marks { Marks, report_on }
+import random
+import ./arrangement { Arrangement, Ratio }
+import ./features { features_of }
+import ./helpers { Curve, path, puzzles_with_reach, seen_along, stroke_along }
+import ./marks { Marks, lines_of, report_on }
+import ./puzzle { Puzzle }
 import ./tour { levels }
 
 const full_marks = Marks { closeness: 100, shape: 100 }
@@ -26,13 +30,70 @@ fn star(bows: [Int]) -> List<Vector> {
   route
 }
 
-// Follows level 13 from the dot, and sways from side to side once in each `period` of the way.
-fn swaying(sway: F64, period: F64) -> List<Vector> {
-  places = Curve(levels[12].puzzle()).places
-  List.filled_by(places.size, i => places[i] + Vector { x: sway * (tau * F64(i) / period).sin() })
+// Follows a curve from the dot, and sways to and fro once in each `period` of the way.
+fn swaying(puzzle: Puzzle, sway: Vector, period: Int) -> List<Vector> {
+  places = Curve(puzzle).places
+  List.filled_by(places.size, i => places[i] + sway * (tau * F64(i) / F64(period)).sin())
+}
+
+fn swaying_star(sway: F64, period: Int) -> List<Vector> {
+  swaying(levels[12].puzzle(), Vector { x: sway }, period)
 }
 
 test "a nearly perfect star has five sharp points and no loop" {
-  route = each(star([35, 40, 35, 40, 35]), star([35, 35, 40, 40, 40]), swaying(11.0, 950.0))
+  route = each(star([35, 40, 35, 40, 35]), star([35, 35, 40, 40, 40]), swaying_star(11.0, 950))
   expect marks_on_level_13(route) == full_marks
+}
+
+test "a star gets full marks however each of its sides bows, from 30 to 42" {
+  set_time_limit(120s)
+  var rng = random.new(1)
+  for _ in 0..150 {
+    bows = List.filled_by(5, _ => 30 + rng.below(13))
+    expect (bows, marks_on_level_13(star(bows))) == (bows, full_marks)
+  }
+}
+
+test "a trace of the star gets full marks if it sways by up to 12" {
+  set_time_limit(120s)
+  for sway in [-12.0, -10.0, 9.0, 10.0, 11.0, 12.0] {
+    for period in 800..=1100 by 25 {
+      case = (sway, period)
+      expect (case, marks_on_level_13(swaying_star(sway, period))) == (case, full_marks)
+    }
+  }
+}
+
+fn loops_along(route: [Vector]) -> List<Loop> { features_of(lines_of([stroke_along(route)])).loops }
+
+// Unlike a star's, its woven stretches come in two sizes.
+test "a hoop's woven curve gains no loop if it sways by 12" {
+  set_time_limit(120s)
+  puzzle = Puzzle(Arrangement { track: :peg(Ratio { track: 2, wheel: 5 }), reach: 5 })
+  for period in 900..=1300 by 25 {
+    route = seen_along(swaying(puzzle, Vector { y: 12.0 }, period), 4.0, 4.0)
+    expect (period, loops_along(route).size) == (period, 0)
+  }
+}
+
+// This bends the whole board by up to 12 each way, so the curve crosses itself just as it did.
+fn bent(curve: [Vector], edit rng: random.Rng) -> List<Vector> {
+  (across, down) = (tau * rng.float(), tau * rng.float())
+  scale = 60.0 + 120.0 * rng.float()
+  curve.map(place => {
+    place + Vector { x: (across + place.y / scale).sin(), y: (down + place.x / scale).sin() } * 12.0
+  })
+}
+
+test "no curve without loops gains one when it's gently bent" {
+  set_time_limit(120s)
+  for seed, puzzle in puzzles_with_reach(each(0..=8)) {
+    if not puzzle.line.is_closed or not puzzle.features.loops.is_empty() { continue }
+    var rng = random.new(seed)
+    route = seen_along(puzzle.path, 4.0, 4.0)
+    for attempt in 0..12 {
+      case = (puzzle.arrangement(), attempt)
+      expect (case, loops_along(bent(route, edit rng)).size) == (case, 0)
+    }
+  }
 }
