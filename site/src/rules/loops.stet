@@ -20,19 +20,36 @@ pub fn Loop.has(self, position: Int, line: Line) -> Bool {
 }
 
 pub fn loops_in(line: Line) -> List<Loop> {
+  stretches = crossed_stretches(line)
   var distinct = List<Loop>()
-  for stretch in crossed_stretches(line).sorted_by(stretch => stretch.size) {
-    repeats_one = distinct.any(other => 5 * shared_beads(stretch, other, line) >= 4 * other.size)
-    if not repeats_one { distinct.push(stretch) }
+  for stretch in stretches.filter(has_room).sorted_by(stretch => stretch.size) {
+    if not distinct.any(other => repeats(stretch, other, line)) { distinct.push(stretch) }
   }
 
-  distinct.filter(stretch => not distinct.any(other => is_woven_with(stretch, other, line)))
+  // Only one of a star's stretches may have room, so the thin ones count toward its weave too.
+  thin = stretches.filter(stretch => not has_room(stretch))
+  distinct.filter(stretch => {
+    not distinct.any(other => is_woven_with(stretch, other, line))
+      and not thin.any(other => is_woven_with_twin(stretch, other, line))
+  })
+}
+
+fn repeats(stretch: Loop, other: Loop, line: Line) -> Bool {
+  5 * shared_beads(stretch, other, line) >= 4 * other.size
 }
 
 // A star crosses itself too, but nobody sees loops in it. Its stretches overlap others of much the
 // same size, whereas a loop is clearly shorter than any stretch that it overlaps.
 fn is_woven_with(stretch: Loop, other: Loop, line: Line) -> Bool {
-  other != stretch and shared_beads(stretch, other, line) > 0 and 3 * other.size < 4 * stretch.size
+  other != stretch and shared_beads(stretch, other, line) > 0 and 5 * other.size < 7 * stretch.size
+}
+
+// A thin stretch is only a twin if it's much the same shape, and not a wobble or a second lap.
+fn is_woven_with_twin(stretch: Loop, thin: Loop, line: Line) -> Bool {
+  4 * thin.size > 3 * stretch.size
+    and 2.0 * thin.width > stretch.width
+    and is_woven_with(stretch, thin, line)
+    and not repeats(thin, stretch, line)
 }
 
 fn shared_beads(a: Loop, b: Loop, line: Line) -> Int {
@@ -57,7 +74,7 @@ fn crossed_stretches(line: Line) -> List<Loop> {
     }
   }
 
-  (found + found.filter_map(stretch => other_half(stretch, line))).filter(has_room)
+  found + found.filter_map(stretch => other_half(stretch, line))
 }
 
 // A crossing cuts a closed line in two. The longer part is only a loop in a figure of eight, where
