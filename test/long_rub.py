@@ -75,4 +75,5 @@ def check(tab, url):
     assert len(rubbed) == 3 and tab.run("result()") == rubbed, rubbed
 
 
-in_chromium(check)
+if __name__ == "__main__":
+    in_chromium(check)
