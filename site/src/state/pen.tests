@@ -1,4 +1,5 @@
 import json
+import random
 import test_tabs { BrowserTab, css }
 import ../page_helpers {
   draw, draw_through, ink_on, is_erasing, kicker, link_a, marks_on, open_game, point_at, roll,
@@ -227,4 +228,87 @@ test "rubbing out the turn that was too quick ends its warning, and rubbing else
   expect tab.count(css(".ink.too-quick")) == 1 and tab.is_visible(css(".warning"))
   draw(tab, [(0, 0)])
   expect tab.count(css(".ink")) == 3 and not tab.is_visible(css(".warning"))
+}
+
+// The furthest place across and down that shows, going by the board's size on the screen.
+fn far_corner(tab: BrowserTab) -> Vector {
+  box = tab.bounding_box(css("#board"))
+  (width, height) = if tab.count(css(".stage.closed")) > 0 {
+    (650.0, 650.0)
+  } else {
+    (980.0, 480.0)
+  }
+
+  Vector { x: box.width, y: box.height } / 2.0 / min(box.width / width, box.height / height)
+}
+
+fn nearest_shown(place: Vector, corner: Vector) -> Vector {
+  Vector { x: place.x.clamp(-corner.x, corner.x), y: place.y.clamp(-corner.y, corner.y) }
+}
+
+fn is_shown(place: Vector, corner: Vector) -> Bool {
+  nearest_shown(place, corner).distance_to(place) < 0.001
+}
+
+test "in any window, a mouse or a finger draws one stroke through the nearest places that show" {
+  set_time_limit(120s)
+  tab = open_game(address: each("/", "/?puzzle=ring-3-1-4"))
+  (width, height, is_by_finger) = each((1280, 800, false), (1600, 560, false), (320, 640, true))
+  tab.resize(width, height)
+  (board, corner) = (css("#board"), far_corner(tab))
+  var rng = random.new(width)
+  if is_by_finger {
+    tab.finger_down(board, 0.0, 0.0)
+  } else {
+    point_at(tab, 0, 0)
+    tab.pointer_down()
+  }
+
+  for _ in 0..12 {
+    place = Vector {
+      x: corner.x * (3.0 * rng.float() - 1.5),
+      y: corner.y * (3.0 * rng.float() - 1.5),
+    }
+
+    if is_by_finger {
+      tab.finger_move(board, place.x, place.y)
+    } else {
+      tab.point_at(board, place.x, place.y)
+    }
+
+    [ink] = ink_on(tab) else panic("it isn't one stroke")
+    expect ink[ink.size - 1].distance_to(nearest_shown(place, corner)) < 1.5
+    expect ink.all(it => is_shown(it, corner))
+  }
+}
+
+// The pointer can only be put where the board shows.
+test "the board shows right into its corners, where the pen may be held" {
+  tab = open_game()
+  corner = far_corner(tab) - 2.0
+  for (x, y) in [(1.0, 1.0), (1.0, -1.0), (-1.0, 1.0), (-1.0, -1.0)] {
+    tab.point_at(css("#board"), x * corner.x, y * corner.y)
+  }
+}
+
+test "a kept sketch comes back as it was, and the keys go on from the nearest place that shows" {
+  set_time_limit(120s)
+  end = each((800, -42), (0, 300), (-200, -900))
+  tab = open_traced(2, beyond: [end])
+  corner = far_corner(tab)
+  for name in ["up", "up", "space"] { tab.press_in(css("#board"), name) }
+  for _ in 0..3 { tab.press_in(css("#board"), "left") }
+  tab.press_in(css("#board"), "up")
+  ink = ink_on(tab)
+  expect ink[0].last() == path([end])[0]
+  expect ink[1][0].distance_to(nearest_shown(path([end])[0], corner)) < 1.5
+  expect ink[1..].all(places => places.all(it => is_shown(it, corner)))
+}
+
+test "the eraser isn't held at the edge, so it can reach a kept sketch's ink beyond it" {
+  set_time_limit(120s)
+  tab = open_traced(2, beyond: [(700, 0)])
+  tab.click("Eraser")
+  draw_through(tab, path([(420, 0), (700, 0)]).map(place => place + Vector { x: 0.5 }))
+  expect spans(tab) == [(-400.0, 400.0)]
 }
