@@ -58,13 +58,12 @@ main { display: grid; grid-template-columns: minmax(0, 1fr) 21.5rem; gap: 22px; 
 
 .panel { display: flex; flex-direction: column; gap: 14px; outline: none; }
 
-/* The board */
+/* The board. Its corners are square, since round ones would hide ink that's held at the edge. */
 
 .stage {
   position: relative;
   overflow: hidden;
   border: 1px solid var(--edge);
-  border-radius: 16px;
   background: radial-gradient(#ffffff14 1px, transparent 1.5px) center / 28px 28px, var(--sky);
 }
 
@@ -294,7 +293,7 @@ dialog.help, dialog.challenges { width: min(36rem, 100vw - 20px); max-width: non
 .entry small { grid-column: 1 / -1; color: var(--faint); }
 dialog.workshop { width: min(52rem, 100vw - 20px); max-width: none; }
 .bench { display: grid; grid-template-columns: repeat(auto-fit, minmax(min(19rem, 100%), 1fr)); gap: 20px; }
-.bench .stage { aspect-ratio: auto; min-height: 11rem; }
+.bench .stage { aspect-ratio: auto; min-height: 11rem; border-radius: 16px; }
 .bench form { display: flex; flex-direction: column; gap: 14px; min-height: 23rem; }
 .bench .segmented { display: flex; width: 100%; }
 .bench .segmented button { flex: 1; }

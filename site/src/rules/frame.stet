@@ -19,6 +19,13 @@ pub fn Frame.place_under(self, pixel: Vector, box: Vector) -> Vector {
   (pixel - box / 2.0) / min(box.x / @width, box.y / @height)
 }
 
+// All that shows in a box, which is more than the frame unless they're the same shape. Its edges
+// are whole units, so that rounding a stroke's places can't take them over.
+pub fn Frame.shown_in(self, box: Vector) -> Frame {
+  corner = @place_under(box, box)
+  Frame { width: max(@width, 2.0 * corner.x.floor()), height: max(@height, 2.0 * corner.y.floor()) }
+}
+
 pub fn Frame.nearest_to(self, place: Vector) -> Vector {
   (right, bottom) = (@width / 2.0, @height / 2.0)
   Vector { x: place.x.clamp(-right, right), y: place.y.clamp(-bottom, bottom) }

@@ -5,7 +5,7 @@
 import json { Json }
 import ./vector { Vector }
 
-// The board is far smaller than this, but a pen that's held down can be dragged off it.
+// The board is far smaller than this, but a kept sketch may have ink that's off it.
 const farthest = 4000
 
 pub type Coordinate = Int where -farthest <= it <= farthest

@@ -1,5 +1,6 @@
 // The stroke that's being drawn, or the rub that's being made. It changes the round's sketch when
 // the pen comes up.
+import ../rules/frame { Frame }
 import ../rules/pace { Ink, Pace }
 import ../rules/rub { Rub }
 import ../rules/stroke { Point, Stroke }
@@ -39,22 +40,24 @@ pub live eraser_place: Vector? = if not game.round.is_erasing {
   @hover else turtle.shown?.place
 }
 
-pub fn put_down(holder: Holder, place: Vector) {
+// Ink is held at the edge of the board, since it would be marked where it can't be seen. The eraser
+// and the pace still follow the hand.
+pub fn put_down(holder: Holder, place: Vector, board: Frame) {
   // A keyboard's stroke stays open between keys, so a pointer has to be able to take over.
   if holder != :keyboard { let_go(:keyboard) }
   if @held is not none or not game.round.is_open() { return }
   @held = if game.round.is_erasing {
     (holder, :rubbing(Rub(game.round.sketch, place)))
   } else {
-    (holder, :drawing(Stroke(Point.nearest(place)), Pace(place)))
+    (holder, :drawing(Stroke(Point.nearest(board.nearest_to(place))), Pace(place)))
   }
 }
 
-pub fn move_to(holder: Holder, place: Vector) {
+pub fn move_to(holder: Holder, place: Vector, board: Frame) {
   if edit @held is some((owner, work)) and owner == holder {
     match edit work {
       :drawing(stroke, pace) => {
-        stroke = (copy stroke).extended_to(Point.nearest(place))
+        stroke = (copy stroke).extended_to(Point.nearest(board.nearest_to(place)))
         pace = pace.moved_to(place)
       }
       :rubbing(rub) => rub.move_to(place)

@@ -230,8 +230,8 @@ test "rubbing out the turn that was too quick ends its warning, and rubbing else
   expect tab.count(css(".ink")) == 3 and not tab.is_visible(css(".warning"))
 }
 
-// The furthest place across and down that shows, going by the board's size on the screen.
-fn far_corner(tab: BrowserTab) -> Vector {
+// This goes by the board's size on the screen.
+fn place_under(tab: BrowserTab, pixel: Vector) -> Vector {
   box = tab.bounding_box(css("#board"))
   (width, height) = if tab.count(css(".stage.closed")) > 0 {
     (650.0, 650.0)
@@ -239,7 +239,19 @@ fn far_corner(tab: BrowserTab) -> Vector {
     (980.0, 480.0)
   }
 
-  Vector { x: box.width, y: box.height } / 2.0 / min(box.width / width, box.height / height)
+  middle = Vector { x: box.x + box.width / 2.0, y: box.y + box.height / 2.0 }
+  (pixel - middle) / min(box.width / width, box.height / height)
+}
+
+// The furthest place across and down that shows.
+fn far_corner(tab: BrowserTab) -> Vector {
+  box = tab.bounding_box(css("#board"))
+  place_under(tab, Vector { x: box.x + box.width, y: box.y + box.height })
+}
+
+// Half of these are at an edge of the window, since the board nearly reaches some of those.
+fn pixel_within(size: Int, edit rng: random.Rng) -> F64 {
+  F64((rng.below(2 * size) - size / 2).clamp(1, size - 1))
 }
 
 fn nearest_shown(place: Vector, corner: Vector) -> Vector {
@@ -265,10 +277,10 @@ test "in any window, a mouse or a finger draws one stroke through the nearest pl
   }
 
   for _ in 0..12 {
-    place = Vector {
-      x: corner.x * (3.0 * rng.float() - 1.5),
-      y: corner.y * (3.0 * rng.float() - 1.5),
-    }
+    place = place_under(tab, Vector {
+      x: pixel_within(width, edit rng),
+      y: pixel_within(height, edit rng),
+    })
 
     if is_by_finger {
       tab.finger_move(board, place.x, place.y)
@@ -282,13 +294,15 @@ test "in any window, a mouse or a finger draws one stroke through the nearest pl
   }
 }
 
-// The pointer can only be put where the board shows.
+// A stroke can only begin where the board shows.
 test "the board shows right into its corners, where the pen may be held" {
   tab = open_game()
   corner = far_corner(tab) - 2.0
   for (x, y) in [(1.0, 1.0), (1.0, -1.0), (-1.0, 1.0), (-1.0, -1.0)] {
-    tab.point_at(css("#board"), x * corner.x, y * corner.y)
+    draw_through(tab, [Vector { x: x * corner.x, y: y * corner.y }, Vector {}])
   }
+
+  expect tab.count(css(".ink")) == 4
 }
 
 test "a kept sketch comes back as it was, and the keys go on from the nearest place that shows" {
@@ -296,13 +310,11 @@ test "a kept sketch comes back as it was, and the keys go on from the nearest pl
   end = each((800, -42), (0, 300), (-200, -900))
   tab = open_traced(2, beyond: [end])
   corner = far_corner(tab)
-  for name in ["up", "up", "space"] { tab.press_in(css("#board"), name) }
-  for _ in 0..3 { tab.press_in(css("#board"), "left") }
-  tab.press_in(css("#board"), "up")
+  for name in ["left", "up", "up", "space"] { tab.press_in(css("#board"), name) }
   ink = ink_on(tab)
   expect ink[0].last() == path([end])[0]
   expect ink[1][0].distance_to(nearest_shown(path([end])[0], corner)) < 1.5
-  expect ink[1..].all(places => places.all(it => is_shown(it, corner)))
+  expect ink[1].all(it => is_shown(it, corner))
 }
 
 test "the eraser isn't held at the edge, so it can reach a kept sketch's ink beyond it" {

@@ -1,6 +1,7 @@
 // Drawing by keyboard. The pen is steered, since one that could only go in four directions would
 // leave a sharp point at every turn.
 import math { tau }
+import page
 import ../rules/frame { Frame }
 import ../rules/vector { Vector, clock_hand }
 import ./game
@@ -40,9 +41,17 @@ fn go_forward(from: Turtle, is_drawing: Bool = true) {
   place = frame.nearest_to(from.place + clock_hand(from.heading) * stride)
   @shown = Turtle { ..from, place }
   if is_drawing {
-    pen.put_down(:keyboard, from.place)
-    pen.move_to(:keyboard, place)
+    pen.put_down(:keyboard, from.place, board_for(from.place, frame))
+    pen.move_to(:keyboard, place, frame)
   } else {
     pen.let_go(:keyboard)
   }
+}
+
+// The keys keep to the frame, but the sketch that they go on from may end outside it. If that was
+// drawn in another window, it may even end off the board.
+fn board_for(start: Vector, frame: Frame) -> Frame {
+  if frame.nearest_to(start) == start { return frame }
+  box = page.rect("#board") else panic("the board has the keys")
+  frame.shown_in(Vector { x: box.width, y: box.height })
 }

@@ -14,19 +14,25 @@ import ./svg_text { moved_to, path_through }
 live machine = game.round.puzzle.machine
 live frame = Frame.around(@machine.arrangement.track)
 
+fn box_of(event: PointerEvent) -> Vector { Vector { x: event.width, y: event.height } }
+
 fn place_under(pixel: Vector, event: PointerEvent) -> Vector {
-  @frame.place_under(pixel, Vector { x: event.width, y: event.height })
+  @frame.place_under(pixel, box_of(event))
 }
 
 fn press(event: PointerEvent) {
   if event.button != 0 { return }
-  pen.put_down(:pointer(event.id), place_under(Vector { x: event.x, y: event.y }, event))
+  place = place_under(Vector { x: event.x, y: event.y }, event)
+  pen.put_down(:pointer(event.id), place, @frame.shown_in(box_of(event)))
 }
 
 fn drag(event: PointerEvent) {
   pen.hover_at(place_under(Vector { x: event.x, y: event.y }, event))
   if pen.held is none { return }
-  for pixel in pixels_passed(event) { pen.move_to(:pointer(event.id), place_under(pixel, event)) }
+  board = @frame.shown_in(box_of(event))
+  for pixel in pixels_passed(event) {
+    pen.move_to(:pointer(event.id), place_under(pixel, event), board)
+  }
 }
 
 // A browser sends one move for each frame. Without the places in between, a quick curve would come
