@@ -1,6 +1,6 @@
 import test_tabs { BrowserTab, css, wait }
 import ../page_helpers {
-  kicker, link_a, marks_on, open_game, open_prepared, places_of, play_all, roll,
+  draw, kicker, link_a, marks_on, open_game, open_prepared, places_of, play_all, roll,
 }
 import ../rules/helpers { path }
 
@@ -148,4 +148,28 @@ test "a later friend's marks replace the last, and bad ones are ignored with a n
     expect tab.is_visible("The marks in that link can't be read, so they've been ignored.")
       == is_bad
   }
+}
+
+fn link_with(pair: Str) -> Text { "{link_a}&marks={List<Text>.filled(5, pair).join(",")}" }
+
+test "opening my own link leaves a friend's marks alone, and is a draw if there are none" {
+  set_time_limit(120s)
+  (address, verdict) = each(
+    (link_with("100-100"), "Your friend wins, by 15 stars to 0."),
+    (link_a, "It's a draw, at 0 stars and 0 in all."),
+  )
+  tab = open_game(address: address)
+  for number in 1..=5 {
+    draw(tab, [(-310, -220), (-290, -220)])
+    roll(tab)
+    tab.click(if number < 5 { "Next" } else { "Summary" })
+  }
+
+  expect tab.is_visible(verdict) == (address != link_a)
+  tab.visit(copied_path(tab))
+  expect tab.is_visible(verdict)
+  tab.reload()
+  expect tab.is_visible(verdict)
+  tab.visit(link_with("50-50"))
+  expect tab.is_visible("Your friend wins, by 10 stars to 0.")
 }
