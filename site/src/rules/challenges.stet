@@ -32,6 +32,9 @@ pub type Challenges { pub readonly kept: List<Challenge> = [] }
   // While a challenge is kept, nothing can take back or change a go at it.
   claim every method { keeps_goes(old self, self) }
 
+  // Nor can a friend's marks be lost, except to marks that aren't the player's own.
+  claim every method { keeps_friends(old self, self) }
+
 pub Challenges is Json
 
 spec fn keeps_goes(before: Challenges, after: Challenges) -> Bool {
@@ -39,6 +42,16 @@ spec fn keeps_goes(before: Challenges, after: Challenges) -> Bool {
     every now in after.kept {
       if now.lineup == was.lineup {
         was.goes.size <= now.goes.size and now.goes[..was.goes.size] == was.goes
+      }
+    }
+  }
+}
+
+spec fn keeps_friends(before: Challenges, after: Challenges) -> Bool {
+  every was in before.kept {
+    every now in after.kept {
+      if now.lineup == was.lineup and was.friend is not none and now.friend != was.friend {
+        now.friend is some(marks) and marks != was.marks()
       }
     }
   }
