@@ -74,7 +74,7 @@ pub fn Challenges.waiting(self) -> List<Arrangement> {
   @kept.flat_map(it => it.lineup[it.goes.size..])
 }
 
-// Starts a challenge, or returns to it.
+// Starts a challenge, or returns to it. Marks that are just the player's are from their own link.
 pub fn Challenges.open(edit self, lineup: Lineup, friend: Scorecard?) {
   spec before = old @kept
   claim if before.all(it => it.lineup != lineup) {
@@ -82,16 +82,19 @@ pub fn Challenges.open(edit self, lineup: Lineup, friend: Scorecard?) {
   } else {
     @kept.size == before.size and every i, was in before {
       @kept[i]
-        == if was.lineup == lineup and friend is not none {
-          Challenge { ..was, friend }
-        } else {
-          was
-        }
+        == if was.lineup == lineup
+            and friend is some(marks)
+            and (was.friend is none or marks != was.marks()) {
+              Challenge { ..was, friend }
+            } else {
+              was
+            }
     }
   }
 
   if @position_of(lineup) is some(at) {
-    if friend is not none { @kept[at].friend = friend }
+    marks = friend else return
+    if @kept[at].friend is none or marks != @kept[at].marks() { @kept[at].friend = friend }
   } else {
     @kept.truncate(most_kept - 1)
     @kept.insert(0, Challenge { lineup, friend })

@@ -52,6 +52,18 @@ test "a friend's marks replace an earlier friend's, and outlast a link that has 
   expect challenges.kept == [Challenge { ..played(lineup_a(), [10]), friend: scorecard_of(2) }]
 }
 
+test "my own marks only stand in for a friend's if none are kept, and any others replace those" {
+  var challenges = Challenges()
+  mine = played(lineup_a(), [10, 20, 30, 40, 50])
+  expect challenges.record(mine)
+  own = Scorecard.of(mine.marks())
+  nearly = Scorecard.of(mine.marks()[..4] + [Marks { closeness: 50, shape: 1 }])
+  for (linked, kept) in [(own, own), (nearly, nearly), (own, nearly)] {
+    challenges.open(lineup_a(), linked)
+    expect challenges.kept == [Challenge { ..mine, friend: kept }]
+  }
+}
+
 test "a tab plays on in a challenge that's been dropped, and catches up one that's begun again" {
   var challenges = Challenges()
   for number in 0..10 { challenges.open(numbered(number), none) }
