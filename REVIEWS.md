@@ -1,5 +1,7 @@
 # Reviews
 
+All three bugs below have since been fixed, and so have items 2 and 4 of the first review. The other items are open.
+
 ## 2027-01-08, at 3f27c0a
 
 Places are in the board's units. A trace follows the true curve, with 4 between places. Each case was seen in the built site in Chromium, starting with nothing stored. The surveys of many traces come from calling the rules directly.
