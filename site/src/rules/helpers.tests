@@ -1,6 +1,9 @@
+// What the tests of the rules share: puzzles to try, ways to draw on them, and their marks.
+import random
 import ./arrangement { Arrangement, CircleSize, Ratio, Reach, Track, Turns }
 import ./lineup { Lineup }
 import ./link { read_lineup }
+import ./marks { Marks, Report, report_on }
 import ./puzzle { Puzzle }
 import ./stroke { Point, Stroke }
 import ./vector { Vector }
@@ -71,6 +74,17 @@ pub fn stroke_along(places: [Vector]) -> Stroke {
   stroke
 }
 
+// Each route is drawn as one stroke.
+pub fn report_for(puzzle: Puzzle, routes: [List<Vector>]) -> Report {
+  report_on(routes.map(route => stroke_along(route)), puzzle)
+}
+
+pub fn marks_for(puzzle: Puzzle, routes: [List<Vector>]) -> Marks {
+  report_for(puzzle, routes).marks()
+}
+
+pub const full_marks = Marks { closeness: 100, shape: 100 }
+
 // Where a device sees a pen that follows a route at a steady speed, even through its sharp points.
 // It's seen at both ends, after `first` units, and every `stride` units from there on.
 pub fn seen_along(route: [Vector], stride: F64, first: F64) -> List<Vector> {
@@ -87,12 +101,6 @@ pub fn seen_along(route: [Vector], stride: F64, first: F64) -> List<Vector> {
   }
 
   places + [route[route.size - 1]]
-}
-
-// The part of a route between two distances along it, as a pen that's seen every 3 units draws it.
-pub fn stretch_of(route: [Vector], from: Int, to: Int) -> List<Vector> {
-  places = seen_along(route, 1.0, 1.0)
-  seen_along(places[from..=min(to, places.size - 1)], 3.0, 3.0)
 }
 
 // A puzzle's curve, with a place for each unit of distance from the dot.
@@ -116,17 +124,27 @@ pub fn dips_of(puzzle: Puzzle) -> List<Vector> {
   List.filled_by(track.dips(), dip => puzzle.path[(2 * dip + 1) * track.wheel_teeth() / 2])
 }
 
-// An exact trace between two distances, with 4 between places. On a closed curve, they may be in
-// other laps. On an open one, it stops at the curve's ends.
-pub fn Curve.traced(self, from: Int, to: Int) -> List<Vector> {
-  List.filled_by((to - from).ceil_div(4) + 1, i => {
-    distance = min(from + 4 * i, to)
+// An exact trace between two distances, with `stride` between places. On a closed curve, they may
+// be in other laps. On an open one, it stops at the curve's ends.
+pub fn Curve.traced(self, from: Int, to: Int, stride: Int = 4) -> List<Vector> {
+  List.filled_by((to - from).ceil_div(stride) + 1, i => {
+    distance = min(from + stride * i, to)
     @places[if @is_closed { distance.floor_mod(@length()) } else { distance.clamp(0, @length()) }]
   })
 }
 
 pub fn shifted(route: [Vector], by_x: F64, by_y: F64) -> List<Vector> {
   route.map(place => place + Vector { x: by_x, y: by_y })
+}
+
+// Shuffles some strokes, and turns about half of them around.
+pub fn in_any_order(take strokes: List<List<Vector>>, edit rng: random.Rng) -> List<List<Vector>> {
+  rng.shuffle(edit strokes)
+  for edit stroke in strokes {
+    if rng.chance(0.5) { stroke.reverse() }
+  }
+
+  strokes
 }
 
 // Moves are in fives, so that many are pauses, or just 20 long, or in line with the last.

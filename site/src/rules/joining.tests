@@ -2,8 +2,11 @@
 // again.
 import math { tau }
 import random
-import ./helpers { Curve, dips_of, path, puzzles_with_reach, ring, road, seen_along, stroke_along }
-import ./marks { Marks, report_on }
+import ./helpers {
+  Curve, dips_of, full_marks, in_any_order, marks_for, path, puzzles_with_reach, report_for, ring,
+  road, seen_along,
+}
+import ./marks { Marks }
 import ./puzzle { Puzzle }
 import ./tour { levels }
 
@@ -39,12 +42,6 @@ test "any strokes at all make lines of evenly spaced beads" (strokes: List<List<
   }
 }
 
-const full_marks = Marks { closeness: 100, shape: 100 }
-
-fn marks_for(puzzle: Puzzle, routes: [List<Vector>]) -> Marks {
-  report_on(routes.map(route => stroke_along(route)), puzzle).marks()
-}
-
 // Each piece begins at the very place where the one before it ends.
 fn cut_at(route: [Vector], cuts: [Int]) -> List<List<Vector>> {
   edges = [0] + cuts.sorted() + [route.size - 1]
@@ -64,15 +61,6 @@ fn jumbled(route: [Vector], cut_count: Int, seed: Int) -> List<List<Vector>> {
   var cuts = List<Int>()
   for _ in 0..cut_count { cuts.push(rng.below(route.size)) }
   in_any_order(cut_at(route, cuts), edit rng)
-}
-
-fn in_any_order(take pieces: List<List<Vector>>, edit rng: random.Rng) -> List<List<Vector>> {
-  rng.shuffle(edit pieces)
-  for edit piece in pieces {
-    if rng.chance(0.5) { piece.reverse() }
-  }
-
-  pieces
 }
 
 test "an exact trace of any puzzle keeps its marks in many strokes, in any order and direction" {
@@ -202,7 +190,7 @@ test "no mark that keeps clear of the ink takes a sharp point away from ends tha
 
       mark = stray_near(tip, curve, edit rng)
       strokes = in_any_order(trace + [mark], edit rng)
-      calls = report_on(strokes.map(stroke_along), puzzle).sharp_points
+      calls = report_for(puzzle, strokes).sharp_points
       case = (puzzle.arrangement(), mark.first(), mark.last())
       expect (case, calls.count(call => call.verdict == :found)) == (case, tips.size)
     }

@@ -3,16 +3,12 @@ import math { tau }
 import random
 import ./arrangement { Arrangement, Ratio }
 import ./features { features_of }
-import ./helpers { Curve, path, puzzles_with_reach, seen_along, stroke_along }
-import ./marks { Marks, lines_of, report_on }
+import ./helpers {
+  Curve, full_marks, marks_for, path, puzzles_with_reach, seen_along, stroke_along,
+}
+import ./marks { lines_of }
 import ./puzzle { Puzzle }
 import ./tour { levels }
-
-const full_marks = Marks { closeness: 100, shape: 100 }
-
-fn marks_on_level_13(route: [Vector]) -> Marks {
-  report_on([stroke_along(seen_along(route, 4.0, 4.0))], levels[12].puzzle()).marks()
-}
 
 // Each side is a parabola whose middle bows toward the board's.
 fn star(bows: [Int]) -> List<Vector> {
@@ -27,39 +23,46 @@ fn star(bows: [Int]) -> List<Vector> {
     }
   }
 
-  route
+  seen_along(route, 4.0, 4.0)
 }
 
 // Follows a curve from the dot, and sways to and fro once in each `period` of the way.
 fn swaying(puzzle: Puzzle, sway: Vector, period: Int) -> List<Vector> {
   places = Curve(puzzle).places
-  List.filled_by(places.size, i => places[i] + sway * (tau * F64(i) / F64(period)).sin())
+  route = List.filled_by(places.size, i => places[i] + sway * (tau * F64(i) / F64(period)).sin())
+  seen_along(route, 4.0, 4.0)
 }
 
-fn swaying_star(sway: F64, period: Int) -> List<Vector> {
-  swaying(levels[12].puzzle(), Vector { x: sway }, period)
-}
+fn star_puzzle() -> Puzzle { levels[12].puzzle() }
 
 test "a nearly perfect star has five sharp points and no loop" {
-  route = each(star([35, 40, 35, 40, 35]), star([35, 35, 40, 40, 40]), swaying_star(11.0, 950))
-  expect marks_on_level_13(route) == full_marks
+  puzzle = star_puzzle()
+  route = each(
+    star([35, 40, 35, 40, 35]),
+    star([35, 35, 40, 40, 40]),
+    swaying(puzzle, Vector { x: 11.0 }, 950),
+  )
+  expect marks_for(puzzle, [route]) == full_marks
 }
 
 test "a star gets full marks however each of its sides bows, from 30 to 42" {
   set_time_limit(120s)
+  puzzle = star_puzzle()
   var rng = random.new(1)
   for _ in 0..150 {
     bows = List.filled_by(5, _ => 30 + rng.below(13))
-    expect (bows, marks_on_level_13(star(bows))) == (bows, full_marks)
+    expect (bows, marks_for(puzzle, [star(bows)])) == (bows, full_marks)
   }
 }
 
 test "a trace of the star gets full marks if it sways by up to 12" {
   set_time_limit(120s)
+  puzzle = star_puzzle()
   for sway in [-12.0, -10.0, 9.0, 10.0, 11.0, 12.0] {
     for period in 800..=1100 by 25 {
+      route = swaying(puzzle, Vector { x: sway }, period)
       case = (sway, period)
-      expect (case, marks_on_level_13(swaying_star(sway, period))) == (case, full_marks)
+      expect (case, marks_for(puzzle, [route])) == (case, full_marks)
     }
   }
 }
@@ -71,7 +74,7 @@ test "a hoop's woven curve gains no loop if it sways by 12" {
   set_time_limit(120s)
   puzzle = Puzzle(Arrangement { track: :peg(Ratio { track: 2, wheel: 5 }), reach: 5 })
   for period in 900..=1300 by 25 {
-    route = seen_along(swaying(puzzle, Vector { y: 12.0 }, period), 4.0, 4.0)
+    route = swaying(puzzle, Vector { y: 12.0 }, period)
     expect (period, loops_along(route).size) == (period, 0)
   }
 }

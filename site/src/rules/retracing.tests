@@ -1,8 +1,9 @@
 // Sketchers go over their own ink. That mustn't add a loop or a sharp point, or count one twice.
 import random
 import ./arrangement { Arrangement, Ratio }
-import ./helpers { puzzles_with_reach, ring, road, seen_along, shifted, stretch_of, stroke_along }
-import ./marks { Marks, report_on }
+import ./helpers {
+  Curve, in_any_order, marks_for, puzzles_with_reach, report_for, ring, road, seen_along, shifted,
+}
 import ./puzzle { Puzzle }
 import ./tour { levels }
 import ./vector { Vector, clock_hand }
@@ -10,30 +11,30 @@ import ./wording { verdict_counts }
 
 // Gives the mark for loops and points, and then the verdicts on the loops and on the sharp points.
 fn outcome(puzzle: Puzzle, routes: [List<Vector>]) -> (Int, Text, Text) {
-  report = report_on(routes.map(route => stroke_along(route)), puzzle)
+  report = report_for(puzzle, routes)
   (report.marks().shape, verdict_counts(report.loops), verdict_counts(report.sharp_points))
 }
 
 const nothing = "none, and you drew none"
 
 // Strokes of one length, each of which starts `step` after the one before.
-fn overlapping(route: [Vector], length: Int, step: Int) -> List<List<Vector>> {
-  whole = seen_along(route, 1.0, 1.0).size - 2
+fn overlapping(curve: Curve, length: Int, step: Int) -> List<List<Vector>> {
+  whole = curve.length() - 1
   List.filled_by((whole - length).ceil_div(step) + 1, i => {
-    stretch_of(route, i * step, i * step + length)
+    curve.traced(i * step, min(i * step + length, curve.length()), stride: 3)
   })
 }
 
 test "the axle's line can be drawn in short strokes that overlap" {
   puzzle = Puzzle(road(3, 0))
-  strokes = overlapping(puzzle.path, 100, 50)
+  strokes = overlapping(Curve(puzzle), 100, 50)
   expect strokes.size == 15 and outcome(puzzle, strokes) == (100, nothing, nothing)
-  expect report_on(strokes.map(stroke_along), puzzle).marks().closeness == 100
+  expect marks_for(puzzle, strokes).closeness == 100
 }
 
 test "a train wheel's loops can be drawn in short strokes that overlap" {
   puzzle = Puzzle(road(2, 6))
-  expect outcome(puzzle, overlapping(puzzle.path, 100, 50)) == (100, "2 found", nothing)
+  expect outcome(puzzle, overlapping(Curve(puzzle), 100, 50)) == (100, "2 found", nothing)
 }
 
 test "a tire's arches can be traced again, backward and 8 lower" {
@@ -50,7 +51,7 @@ test "one of a tire's sharp points can be touched up" {
 
 test "touch-ups on both sides of a line's end don't make a sharp point there" {
   puzzle = Puzzle(road(3, 0))
-  (above, below) = (stretch_of(puzzle.path, 0, 50), stretch_of(puzzle.path, 0, 400))
+  (above, below) = (Curve(puzzle).traced(0, 50), Curve(puzzle).traced(0, 400))
   strokes = [copy puzzle.path, shifted(above, 0.0, -10.0).reversed(), shifted(below, 0.0, 10.0)]
   expect outcome(puzzle, strokes) == (100, nothing, nothing)
 }
@@ -74,8 +75,6 @@ test "the snail can be traced in two whole strokes" {
   expect outcome(puzzle, [puzzle.path, puzzle.path]) == (100, "1 found", nothing)
 }
 
-fn shape_for(puzzle: Puzzle, routes: [List<Vector>]) -> Int { outcome(puzzle, routes).0 }
-
 test "an exact trace of any puzzle gets 100 for loops and points, drawn once or twice" {
   set_time_limit(120s)
   for puzzle in puzzles_with_reach(each(0..=8)) {
@@ -88,7 +87,7 @@ test "an exact trace of any puzzle gets 100 for loops and points, drawn once or 
 
     for way, sketch in sketches {
       case = (puzzle.arrangement(), way)
-      expect (case, shape_for(puzzle, sketch)) == (case, 100)
+      expect (case, marks_for(puzzle, sketch).shape) == (case, 100)
     }
   }
 }
@@ -98,14 +97,10 @@ test "an exact trace of any puzzle gets 100 for loops and points in strokes that
   for seed, puzzle in puzzles_with_reach(each(0..=8)) {
     var rng = random.new(seed)
     length = 80 + rng.below(200)
-    var strokes = overlapping(puzzle.path, length, length * (30 + rng.below(50)) / 100)
-    rng.shuffle(edit strokes)
-    for edit stroke in strokes {
-      if rng.chance(0.5) { stroke.reverse() }
-    }
-
+    step = length * (30 + rng.below(50)) / 100
+    strokes = in_any_order(overlapping(Curve(puzzle), length, step), edit rng)
     case = puzzle.arrangement()
-    expect (case, shape_for(puzzle, strokes)) == (case, 100)
+    expect (case, marks_for(puzzle, strokes).shape) == (case, 100)
   }
 }
 

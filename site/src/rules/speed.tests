@@ -1,26 +1,22 @@
 // Drawing speed mustn't affect the score. These tests draw one curve at several speeds.
 import ./arrangement { Arrangement, Ratio }
-import ./helpers { puzzles_with_reach, road, seen_along, stretch_of, stroke_along }
-import ./marks { Marks, report_on }
+import ./helpers { Curve, full_marks, marks_for, puzzles_with_reach, road, seen_along }
+import ./marks { Marks }
 import ./puzzle { Puzzle }
 import ./tour { levels }
 import ./vector { Vector }
 
-fn marks_at(puzzle: Puzzle, route: [Vector], stride: F64, first: F64) -> Marks {
-  report_on([stroke_along(seen_along(route, stride, first))], puzzle).marks()
-}
-
-// Two of these curves' crossings used to be missed, and then the other two were taken for loops.
+// If two of these curves' four crossings are missed, the other two are taken for loops.
 test "a slow pen gets full marks on a curve that crosses itself at a shallow angle" {
   puzzle = Puzzle(Arrangement { track: :wheel(Ratio { track: 2, wheel: 3 }), reach: each(1, 3) })
-  expect marks_at(puzzle, puzzle.path, 1.0, 0.25) == Marks { closeness: 100, shape: 100 }
+  expect marks_for(puzzle, [seen_along(puzzle.path, 1.0, 0.25)]) == full_marks
 }
 
 test "an exact trace of any puzzle keeps its marks, with up to 20 units between places" {
   set_time_limit(120s)
   for puzzle in puzzles_with_reach(each(0..=8)) {
     for (stride, first) in [(1.0, 0.25), (4.0, 0.5), (20.0, 5.0), (20.0, 12.0), (20.0, 20.0)] {
-      marks = marks_at(puzzle, puzzle.path, stride, first)
+      marks = marks_for(puzzle, [seen_along(puzzle.path, stride, first)])
       case = (puzzle.arrangement(), stride, first)
       expect (case, marks.shape, marks.closeness >= 99) == (case, 100, true)
     }
@@ -51,7 +47,7 @@ test "an imperfect sketch of any level gets the same marks, with up to 12 units 
     var all_marks = List<Marks>()
     for stride in [0.5, 1.0, 2.0, 4.0, 8.0, 12.0] {
       for part in [0.4, 1.0] {
-        all_marks.push(marks_at(puzzle, route, stride, part * stride))
+        all_marks.push(marks_for(puzzle, [seen_along(route, stride, part * stride)]))
       }
     }
 
@@ -73,8 +69,7 @@ fn trembling(places: [Vector]) -> List<Vector> {
 
 test "a straight line has no sharp points when a trembling hand draws it slowly" {
   puzzle = Puzzle(road(3, 0))
-  stroke = stroke_along(trembling(seen_along(puzzle.path, 0.2, 0.1)))
-  expect report_on([stroke], puzzle).marks() == Marks { closeness: 100, shape: 100 }
+  expect marks_for(puzzle, [trembling(seen_along(puzzle.path, 0.2, 0.1))]) == full_marks
 }
 
 test "a trembling hand that traces any level gets full marks, however slowly it goes" {
@@ -82,15 +77,14 @@ test "a trembling hand that traces any level gets full marks, however slowly it 
   stride = each(0.1, 0.3, 1.0, 3.0)
   for level in levels {
     puzzle = level.puzzle()
-    marks =
-      report_on([stroke_along(trembling(seen_along(puzzle.path, stride, 0.1)))], puzzle).marks()
-    expect (level.title, marks) == (level.title, Marks { closeness: 100, shape: 100 })
+    marks = marks_for(puzzle, [trembling(seen_along(puzzle.path, stride, 0.1))])
+    expect (level.title, marks) == (level.title, full_marks)
   }
 }
 
 test "a slow, trembling hand doesn't make a short stroke into enough ink" {
   puzzle = Puzzle(road(3, 0))
   (length, shape) = each((20, 0), (120, 0), (170, 100))
-  route = seen_along(stretch_of(puzzle.path, 0, length), each(0.1, 0.3, 1.0, 3.0), 0.1)
-  expect report_on([stroke_along(trembling(route))], puzzle).marks().shape == shape
+  route = seen_along(Curve(puzzle).traced(0, length), each(0.1, 0.3, 1.0, 3.0), 0.1)
+  expect marks_for(puzzle, [trembling(route)]).shape == shape
 }
