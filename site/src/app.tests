@@ -1,5 +1,5 @@
 import test_tabs { css, wait }
-import ./page_helpers { draw, is_at, open_game, places_of, roll }
+import ./page_helpers { draw, is_at, open_game, places_of, roll, strokes }
 
 with test_tabs
 
@@ -42,7 +42,7 @@ test "Nudge moves the wheel again, and leaves the sketch alone" {
   wait(4s)
   if each(true, false) { tab.click("Nudge") } else { tab.press("n") }
   wait(800ms)
-  expect not is_at(tab, ".dot", -400.0, -63.7) and tab.count(css(".ink")) == 1
+  expect not is_at(tab, ".dot", -400.0, -63.7) and strokes(tab) == 1
 }
 
 test "a ring and its wheel are drawn to their ratio, and the wheel turns the right way" {

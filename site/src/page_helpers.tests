@@ -1,8 +1,9 @@
+// What the tests of the page share: ways to play it, and to read back what it shows.
 import json
 import math { tau }
 import test_tabs { BrowserTab, css, open_blank_tab }
 import ./rules/challenge_drafts { ChallengeDrafts, Turn }
-import ./rules/helpers { codes_a, lineup_a, path, seen_along, stroke_along }
+import ./rules/helpers { in_fours, path, sample_codes, sample_lineup, seen_along, stroke_along }
 import ./rules/lineup { puzzle_at }
 import ./rules/pace { Ink }
 import ./rules/vector { Vector }
@@ -32,13 +33,22 @@ pub fn is_at(tab: BrowserTab, selector: Str, x: F64, y: F64, slack: F64 = 0.2) -
   read_pair(transform.replace("translate(", "").cut(')').0).distance_to(Vector { x, y }) <= slack
 }
 
+// How many strokes are on the board.
+pub fn strokes(tab: BrowserTab) -> Int { tab.count(css(".ink")) }
+
 // The places of each stroke on the board.
 pub fn ink_on(tab: BrowserTab) -> List<List<Vector>> {
-  List.filled_by(
-    tab.count(css(".ink")),
-    i => places_of(tab, "#board > :nth-child({i + 1} of .ink)"),
-  )
+  List.filled_by(strokes(tab), i => places_of(tab, "#board > :nth-child({i + 1} of .ink)"))
 }
+
+// The loops and sharp points that the page says it sees in the sketch.
+pub fn reading(tab: BrowserTab) -> List<Text> { tab.texts(css(".reading strong")) }
+
+// The line above the title: which puzzle this is, and then the stars so far.
+pub fn kicker(tab: BrowserTab) -> List<Text> { tab.texts(css(".kicker span")) }
+
+// Closeness, and then loops and points.
+pub fn marks_on(tab: BrowserTab) -> List<Text> { tab.texts(css(".mark b")) }
 
 pub fn is_erasing(tab: BrowserTab) -> Bool { tab.attribute("Eraser", "aria-pressed") == "true" }
 
@@ -53,7 +63,11 @@ pub fn draw_through(tab: BrowserTab, places: [Vector]) {
   tab.pointer_up()
 }
 
+// Goes from each corner to the next in one move.
 pub fn draw(tab: BrowserTab, corners: [(Int, Int)]) { draw_through(tab, path(corners)) }
+
+// Goes the same way unhurried, which takes longer to test.
+pub fn drag(tab: BrowserTab, corners: [(Int, Int)]) { draw_through(tab, in_fours(path(corners))) }
 
 // Draws the first puzzle's two arches, from the textbook's formula.
 pub fn draw_cycloid(tab: BrowserTab) {
@@ -68,14 +82,12 @@ pub fn roll(tab: BrowserTab) {
   tab.click("Skip to the end")
 }
 
-pub const link_a = "/?challenge={codes_a}"
+pub const sample_link = "/?challenge={sample_codes}"
 
-pub fn kicker(tab: BrowserTab) -> List<Text> { tab.texts(css(".kicker span")) }
-
-pub fn marks_on(tab: BrowserTab) -> List<Text> { tab.texts(css(".mark b")) }
-
-// This follows the true curve of one of link A's puzzles.
-fn trace_of(index: Int) -> List<Vector> { seen_along(puzzle_at(lineup_a(), index).path, 6.0, 6.0) }
+// This follows the true curve of one of the sample challenge's puzzles.
+fn trace_of(index: Int) -> List<Vector> {
+  seen_along(puzzle_at(sample_lineup(), index).path, 6.0, 6.0)
+}
 
 // This is in the board's top left corner.
 fn speck(is_closed: Bool) -> List<Vector> {
@@ -88,20 +100,21 @@ pub fn draw_speck(tab: BrowserTab) {
   draw_through(tab, speck(tab.count(css(".stage.closed")) > 0))
 }
 
-// Moving the pointer along a whole curve takes up to half a minute. So this stores the ticket's
-// trace, speck, trace, speck and trace as link A's unfinished sketches.
+// Moving the pointer along a whole curve takes up to half a minute. So this stores the sample
+// challenge's unfinished sketches: a trace, a speck, a trace, a speck and a trace. Each trace earns
+// full marks, and each speck earns nothing.
 fn leave_sketches(tab: BrowserTab) {
   var drafts = ChallengeDrafts {}
-  for index, arrangement in lineup_a() {
+  for index, arrangement in sample_lineup() {
     places = if index % 2 == 0 { trace_of(index) } else { speck(arrangement.track.is_closed()) }
-    drafts.keep(Turn { lineup: lineup_a(), index }, [Ink { stroke: stroke_along(places) }])
+    drafts.keep(Turn { lineup: sample_lineup(), index }, [Ink { stroke: stroke_along(places) }])
   }
 
   tab.store(:local, "challenge-sketches", json.encode(drafts))
 }
 
 // Opening a challenge forgets all of its sketches but the first, so they're stored again after it.
-pub fn open_prepared(address: Str = link_a) -> BrowserTab {
+pub fn open_prepared(address: Str = sample_link) -> BrowserTab {
   tab = open_game()
   leave_sketches(tab)
   tab.visit(address)

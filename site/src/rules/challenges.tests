@@ -1,4 +1,4 @@
-import ./helpers { lineup_a, path, ring, stroke_along }
+import ./helpers { path, ring, sample_lineup, stroke_along }
 
 // A go is known by its marks.
 fn go_of(mark: Int) -> Go {
@@ -10,7 +10,7 @@ fn played(lineup: Lineup, marks: [Int]) -> Challenge {
   Challenge { lineup, goes: marks.map(go_of) }
 }
 
-fn numbered(number: Int) -> Lineup { lineup_a()[..4] + [ring(2 + number / 9, 1, number % 9)] }
+fn numbered(number: Int) -> Lineup { sample_lineup()[..4] + [ring(2 + number / 9, 1, number % 9)] }
 
 fn scorecard_of(mark: Int) -> Scorecard { List.filled(5, Marks { closeness: mark, shape: mark }) }
 
@@ -30,12 +30,12 @@ test "the ten that were started last are kept, and returning to one doesn't star
 
 test "a second hand-in on a puzzle is refused, however far the first tab has gone on" {
   var challenges = Challenges()
-  challenges.open(lineup_a(), none)
+  challenges.open(sample_lineup(), none)
   for done in 1..=5 {
-    first = played(lineup_a(), [10, 20, 30, 40, 50][..done])
-    expect challenges.record(first) and challenges.waiting() == lineup_a()[done..]
+    first = played(sample_lineup(), [10, 20, 30, 40, 50][..done])
+    expect challenges.record(first) and challenges.waiting() == sample_lineup()[done..]
     for late in 1..=done {
-      second = played(lineup_a(), List.filled(late, 99))
+      second = played(sample_lineup(), List.filled(late, 99))
       expect not challenges.record(second) and challenges.latest(second) == first
     }
   }
@@ -45,21 +45,21 @@ test "a second hand-in on a puzzle is refused, however far the first tab has gon
 
 test "a friend's marks replace an earlier friend's, and outlast a link that has none" {
   var challenges = Challenges()
-  challenges.open(lineup_a(), scorecard_of(1))
-  challenges.open(lineup_a(), scorecard_of(2))
-  challenges.open(lineup_a(), none)
-  expect challenges.record(Challenge { ..played(lineup_a(), [10]), friend: scorecard_of(1) })
-  expect challenges.kept == [Challenge { ..played(lineup_a(), [10]), friend: scorecard_of(2) }]
+  challenges.open(sample_lineup(), scorecard_of(1))
+  challenges.open(sample_lineup(), scorecard_of(2))
+  challenges.open(sample_lineup(), none)
+  expect challenges.record(Challenge { ..played(sample_lineup(), [10]), friend: scorecard_of(1) })
+  expect challenges.kept == [Challenge { ..played(sample_lineup(), [10]), friend: scorecard_of(2) }]
 }
 
 test "my own marks only stand in for a friend's if none are kept, and any others replace those" {
   var challenges = Challenges()
-  mine = played(lineup_a(), [10, 20, 30, 40, 50])
+  mine = played(sample_lineup(), [10, 20, 30, 40, 50])
   expect challenges.record(mine)
   own = Scorecard.of(mine.marks())
   nearly = Scorecard.of(mine.marks()[..4] + [Marks { closeness: 50, shape: 1 }])
   for (linked, kept) in [(own, own), (nearly, nearly), (own, nearly)] {
-    challenges.open(lineup_a(), linked)
+    challenges.open(sample_lineup(), linked)
     expect challenges.kept == [Challenge { ..mine, friend: kept }]
   }
 }
@@ -68,12 +68,12 @@ test "a tab plays on in a challenge that's been dropped, and catches up one that
   var challenges = Challenges()
   for number in 0..10 { challenges.open(numbered(number), none) }
   others = copy challenges
-  own = played(lineup_a(), [10, 20])
+  own = played(sample_lineup(), [10, 20])
   expect challenges.record(own) and challenges == others and challenges.latest(own) == own
-  challenges.open(lineup_a(), none)
-  expect challenges.record(played(lineup_a(), [99])) and challenges.latest(own) == own
-  expect challenges.record(played(lineup_a(), [10, 20, 30]))
-  expect challenges.kept[0] == played(lineup_a(), [99, 20, 30])
+  challenges.open(sample_lineup(), none)
+  expect challenges.record(played(sample_lineup(), [99])) and challenges.latest(own) == own
+  expect challenges.record(played(sample_lineup(), [10, 20, 30]))
+  expect challenges.kept[0] == played(sample_lineup(), [99, 20, 30])
 }
 
 fn repeated(item: Str, count: Int) -> Text { "[" + List<Text>.filled(count, item).join(",") + "]" }

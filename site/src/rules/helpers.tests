@@ -48,11 +48,12 @@ pub fn ring(track: CircleSize, wheel: CircleSize, reach: Reach) -> Arrangement {
   Arrangement { track: :ring(Ratio { track, wheel }), reach }
 }
 
-pub const codes_a = "road-3-4,hills-2-2-2,ring-5-1-7,wheel-3-1-4,peg-2-3-2"
+// The challenge that most tests play. It's the one in README.md.
+pub const sample_codes = "road-3-4,hills-2-2-2,ring-5-1-7,wheel-3-1-4,peg-2-3-2"
 
 pub fn lineup_of(codes: Str) -> Lineup { read_lineup(codes) else panic("they aren't five codes") }
 
-pub fn lineup_a() -> Lineup { lineup_of(codes_a) }
+pub fn sample_lineup() -> Lineup { lineup_of(sample_codes) }
 
 // Two puzzles are like each other if this makes them the same.
 pub fn in_lowest_terms(arrangement: Arrangement) -> Arrangement {
@@ -102,6 +103,9 @@ pub fn seen_along(route: [Vector], stride: F64, first: F64) -> List<Vector> {
 
   places + [route[route.size - 1]]
 }
+
+// An unhurried pen is seen every 4 units.
+pub fn in_fours(route: [Vector]) -> List<Vector> { seen_along(route, 4.0, 4.0) }
 
 // A puzzle's curve, with a place for each unit of distance from the dot.
 pub data Curve { places: List<Vector>, is_closed: Bool }

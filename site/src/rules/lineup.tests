@@ -1,4 +1,4 @@
-import ./helpers { in_lowest_terms, lineup_a, lineup_of, ring, road }
+import ./helpers { in_lowest_terms, lineup_of, ring, road, sample_lineup }
 import ./link { code_for }
 
 // This goes by what can be seen in each curve, and doesn't use the dealer's idea of likeness.
@@ -18,7 +18,7 @@ fn expect_well_dealt(dealt: Lineup, newest: Lineup) {
 
 test "200 challenges in a row each keep every rule of dealing" {
   set_time_limit(120s)
-  var kept: List<Lineup> = [lineup_a()]
+  var kept: List<Lineup> = [sample_lineup()]
   for seed in 0..200 {
     dealt = deal_lineup(seed, kept)
     expect_well_dealt(dealt, kept[0])
@@ -40,16 +40,16 @@ test "a challenge can be dealt after one that used up a track's sharp or smooth 
 }
 
 test "the same seed doesn't deal an older challenge again" {
-  older = deal_lineup(1, [lineup_a()])
-  expect deal_lineup(1, [lineup_a(), older]) != older
+  older = deal_lineup(1, [sample_lineup()])
+  expect deal_lineup(1, [sample_lineup(), older]) != older
 }
 
 test "a teacher may choose any playable puzzles that aren't like a level or each other" {
-  expect is_fair(lineup_a()) and is_fair(lineup_a().reversed())
+  expect is_fair(sample_lineup()) and is_fair(sample_lineup().reversed())
   expect is_fair(lineup_of("road-2-0,road-4-0,road-3-4,ring-4-2-1,ring-2-1-8"))
   for unfair in [road(3, 5), road(2, 4), ring(6, 2, 4)] {
     for at in 0..5 {
-      var changed: List<Arrangement> = lineup_a()
+      var changed: List<Arrangement> = sample_lineup()
       changed[at] = unfair
       expect not is_fair(changed)
     }

@@ -1,4 +1,4 @@
-import ./helpers { all_arrangements, codes_a, lineup_a }
+import ./helpers { all_arrangements, sample_codes, sample_lineup }
 
 test "every arrangement's code reads back" {
   for arrangement in all_arrangements() { expect read_code(code_for(arrangement)) == arrangement }
@@ -25,9 +25,16 @@ test "any five codes read back in their order" (lineup: Lineup) {
 }
 
 test "a list that isn't just five codes is refused" {
-  expect codes_for(lineup_a()) == codes_a
-  four = codes_a.cut_last(',').0
-  for codes in ["", four, "{four},", "{four},moon-2-1-4", "{codes_a},", "{codes_a},road-4-4"] {
+  expect codes_for(sample_lineup()) == sample_codes
+  four = sample_codes.cut_last(',').0
+  for codes in [
+    "",
+    four,
+    "{four},",
+    "{four},moon-2-1-4",
+    "{sample_codes},",
+    "{sample_codes},road-4-4",
+  ] {
     expect (codes, read_lineup(codes)) == (codes, none)
   }
 }

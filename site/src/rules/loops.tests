@@ -3,9 +3,7 @@ import math { tau }
 import random
 import ./arrangement { Arrangement, Ratio }
 import ./features { features_of }
-import ./helpers {
-  Curve, full_marks, marks_for, path, puzzles_with_reach, seen_along, stroke_along,
-}
+import ./helpers { Curve, full_marks, in_fours, marks_for, path, puzzles_with_reach, stroke_along }
 import ./marks { lines_of }
 import ./puzzle { Puzzle }
 import ./tour { levels }
@@ -23,14 +21,14 @@ fn star(bows: [Int]) -> List<Vector> {
     }
   }
 
-  seen_along(route, 4.0, 4.0)
+  in_fours(route)
 }
 
 // Follows a curve from the dot, and sways to and fro once in each `period` of the way.
 fn swaying(puzzle: Puzzle, sway: Vector, period: Int) -> List<Vector> {
   places = Curve(puzzle).places
   route = List.filled_by(places.size, i => places[i] + sway * (tau * F64(i) / F64(period)).sin())
-  seen_along(route, 4.0, 4.0)
+  in_fours(route)
 }
 
 fn star_puzzle() -> Puzzle { levels[12].puzzle() }
@@ -93,7 +91,7 @@ test "no curve without loops gains one when it's gently bent" {
   for seed, puzzle in puzzles_with_reach(each(0..=8)) {
     if not puzzle.line.is_closed or not puzzle.features.loops.is_empty() { continue }
     var rng = random.new(seed)
-    route = seen_along(puzzle.path, 4.0, 4.0)
+    route = in_fours(puzzle.path)
     for attempt in 0..12 {
       case = (puzzle.arrangement(), attempt)
       expect (case, loops_along(bent(route, edit rng)).size) == (case, 0)

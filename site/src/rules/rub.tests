@@ -1,4 +1,4 @@
-import ./helpers { path, seen_along, stroke_along }
+import ./helpers { in_fours, path, seen_along, stroke_along }
 import ./line { length_of }
 
 fn ink_through(corners: [(Int, Int)], is_too_quick: Bool = false) -> Ink {
@@ -44,7 +44,7 @@ test "a slanting line doesn't creep as it's rubbed away a little at a time" {
 }
 
 test "a rub that crosses a line at a shallow angle leaves two pieces, and no crumbs" {
-  route = seen_along(path([(-400, -40 - each(0..20)), (400, 40)]), 4.0, 4.0)
+  route = in_fours(path([(-400, -40 - each(0..20)), (400, 40)]))
   expect rubbed([ink_through([(-400, -137), (400, 137)])], route).size == 2
 }
 

@@ -1,9 +1,9 @@
 import random
 import test_tabs { BrowserTab, css, role, wait }
 import ../page_helpers {
-  draw, draw_speck, draw_trace, kicker, link_a, marks_on, open_game, places_of, roll,
+  draw, draw_speck, draw_trace, kicker, marks_on, open_game, places_of, roll, sample_link, strokes,
 }
-import ../rules/helpers { codes_a, lineup_a, path }
+import ../rules/helpers { path, sample_codes, sample_lineup }
 import ../rules/link { codes_for }
 
 with test_tabs
@@ -11,8 +11,8 @@ with test_tabs
 const already = "This puzzle was already handed in, in another tab. Here's the go that counts."
 
 test "a challenge begins on its first puzzle, warns of the one go, and shows only the nudge" {
-  tab = open_game(address: link_a)
-  expect kicker(tab) == ["Puzzle 1 of 5", "0 of 15 stars"] and tab.address() == link_a
+  tab = open_game(address: sample_link)
+  expect kicker(tab) == ["Puzzle 1 of 5", "0 of 15 stars"] and tab.address() == sample_link
   expect tab.has_text(css(".question"), "turns 3 times along a flat road")
   expect tab.is_visible("You get one go. There's no Try again once you roll the wheel.")
   wait(5s)
@@ -23,7 +23,7 @@ test "a challenge begins on its first puzzle, warns of the one go, and shows onl
 
 test "the marks show once the wheel stops, and then there's only the next puzzle" {
   set_time_limit(120s)
-  tab = open_game(address: link_a)
+  tab = open_game(address: sample_link)
   draw_trace(tab, 0)
   tab.click("Roll the wheel")
   wait(1s)
@@ -34,7 +34,7 @@ test "the marks show once the wheel stops, and then there's only the next puzzle
   tab.click("Replay")
   tab.click("Next")
   wait(6s)
-  expect kicker(tab) == ["Puzzle 2 of 5", "3 of 15 stars"] and tab.count(css(".ink")) == 0
+  expect kicker(tab) == ["Puzzle 2 of 5", "3 of 15 stars"] and strokes(tab) == 0
   expect places_of(tab, ".truth").all(place => place.x < -300.0)
   tab.click("2. The axle")
   expect kicker(tab) == ["Puzzle 2 of 18", "0 of 54 stars"] and tab.address() == "/"
@@ -43,7 +43,7 @@ test "the marks show once the wheel stops, and then there's only the next puzzle
 
 test "neither a reload nor a second tab gives another go" {
   set_time_limit(120s)
-  (first, second) = (open_game(address: link_a), open_game(address: link_a))
+  (first, second) = (open_game(address: sample_link), open_game(address: sample_link))
   draw_speck(first)
   draw_trace(second, 0)
   first.click("Roll the wheel")
@@ -59,7 +59,7 @@ test "neither a reload nor a second tab gives another go" {
 
 test "a tab that never heard of another's hand-in can't replace it" {
   set_time_limit(120s)
-  tab = open_game(address: link_a)
+  tab = open_game(address: sample_link)
   unplayed = tab.stored(:local, "challenges")
   draw_speck(tab)
   roll(tab)
@@ -89,20 +89,18 @@ test "any other link gets a notice and the tour, and changes nothing" {
 
 test "the same codes are the same challenge however they're spelled, but not in another order" {
   set_time_limit(120s)
-  tab = open_game(address: link_a)
+  tab = open_game(address: sample_link)
   draw_speck(tab)
   roll(tab)
-  tab.visit("/?challenge={codes_for(lineup_a().reversed())}")
+  tab.visit("/?challenge={codes_for(sample_lineup().reversed())}")
   expect kicker(tab)[0] == "Puzzle 1 of 5" and tab.has_text(css(".question"), "A hoop")
-  tab.visit("/?challenge={codes_a.replace(",", "%2C").replace("road-3", "road-03")}")
-  expect kicker(tab)[0] == "Puzzle 2 of 5" and tab.address() == link_a
+  tab.visit("/?challenge={sample_codes.replace(",", "%2C").replace("road-3", "road-03")}")
+  expect kicker(tab)[0] == "Puzzle 2 of 5" and tab.address() == sample_link
 }
 
 fn draw_strokes(tab: BrowserTab, count: Int) {
   for y in 0..count { draw(tab, [(0, 40 * y), (90, 40 * y)]) }
 }
-
-fn strokes(tab: BrowserTab) -> Int { tab.count(css(".ink")) }
 
 test "a challenge keeps its own sketch, apart from free play's and another challenge's" {
   set_time_limit(120s)
@@ -110,15 +108,15 @@ test "a challenge keeps its own sketch, apart from free play's and another chall
   draw_strokes(tab, 1)
   tab.visit("/?puzzle=road-3-4")
   draw_strokes(tab, 2)
-  tab.visit(link_a)
+  tab.visit(sample_link)
   expect strokes(tab) == 0
   draw_strokes(tab, 3)
   tab.click("4. A train wheel's flange")
   expect strokes(tab) == 0
-  tab.visit(link_a.replace("peg-2-3-2", "road-4-4"))
+  tab.visit(sample_link.replace("peg-2-3-2", "road-4-4"))
   expect strokes(tab) == 0
   draw_strokes(tab, 1)
-  tab.visit(link_a)
+  tab.visit(sample_link)
   expect strokes(tab) == 3
   tab.click("Undo")
   expect strokes(tab) == 2 and places_of(tab, ".ink + .ink") == path([(0, 40), (90, 40)])
@@ -127,12 +125,12 @@ test "a challenge keeps its own sketch, apart from free play's and another chall
   expect strokes(tab) == 1
   tab.visit("/?puzzle=road-3-4")
   expect strokes(tab) == 2
-  tab.visit(link_a)
+  tab.visit(sample_link)
   expect kicker(tab)[0] == "Puzzle 2 of 5" and strokes(tab) == 0
 }
 
 test "a stroke that's still open stays with the challenge, when it's left for the same puzzle" {
-  tab = open_game(address: link_a)
+  tab = open_game(address: sample_link)
   tab.click("Build your own")
   tab.click("Road")
   tab.type("Dot", "4")
@@ -141,13 +139,13 @@ test "a stroke that's still open stays with the challenge, when it's left for th
   tab.click("Build your own")
   tab.click("Play it")
   expect tab.address() == "/?puzzle=road-3-4" and strokes(tab) == 0
-  tab.visit(link_a)
+  tab.visit(sample_link)
   expect strokes(tab) == 1
 }
 
 test "a tab that's a puzzle behind can't touch the sketch on the next one" {
   set_time_limit(120s)
-  (ahead, behind) = (open_game(address: link_a), open_game(address: link_a))
+  (ahead, behind) = (open_game(address: sample_link), open_game(address: sample_link))
   draw_speck(ahead)
   roll(ahead)
   ahead.click("Next")
@@ -162,7 +160,7 @@ test "a tab that's a puzzle behind can't touch the sketch on the next one" {
 
 test "with storage full, the player is told, and a go still counts while the page is open" {
   set_time_limit(120s)
-  tab = open_game(address: link_a)
+  tab = open_game(address: sample_link)
   tab.set_storage_full(true)
   draw_speck(tab)
   expect not tab.is_visible(role(:alert))
@@ -179,7 +177,7 @@ test "with storage full, the player is told, and a go still counts while the pag
 test "the game plays on if challenges are damaged, before a visit or during one" {
   set_time_limit(120s)
   key = each("challenges", "challenge-sketches")
-  tab = open_game(address: link_a)
+  tab = open_game(address: sample_link)
   tab.store(:local, key, `{"kept":[null],"sketches":7}`)
   draw_speck(tab)
   roll(tab)
@@ -210,8 +208,8 @@ test "however two tabs come and go, the first go counts, and the tour is left al
   first.click("Try again")
   add_stroke(first)
   tour = (first.stored(:local, "progress"), first.stored(:local, "sketches"))
-  first.visit(link_a)
-  tabs = [first, open_game(address: link_a)]
+  first.visit(sample_link)
+  tabs = [first, open_game(address: sample_link)]
   var seen = [Seen {}, Seen {}], goes = List<Int>(), draft = 0
   while goes.size < 5 {
     which = rng.below(2)
@@ -234,7 +232,7 @@ test "however two tabs come and go, the first go counts, and the tour is left al
     } else if move >= 5 {
       match move {
         5 => tab.reload()
-        6 => tab.visit("{link_a}&marks=1-2,3-4,5-6,7-8,9-10")
+        6 => tab.visit("{sample_link}&marks=1-2,3-4,5-6,7-8,9-10")
         else => {
           tab.click("2. The axle")
           tab.click("Challenge")

@@ -2,21 +2,19 @@ import json
 import random
 import test_tabs { BrowserTab, css }
 import ../page_helpers {
-  draw, draw_through, ink_on, is_erasing, kicker, link_a, marks_on, open_game, point_at, roll,
+  drag, draw, draw_through, ink_on, is_erasing, kicker, marks_on, open_game, point_at, reading,
+  roll, sample_link, strokes,
 }
 import ../rules/challenge_drafts { ChallengeDrafts, Turn }
 import ../rules/drafts { Drafts }
-import ../rules/helpers { lineup_a, path, seen_along, stroke_along }
+import ../rules/helpers { in_fours, path, sample_lineup, stroke_along }
 import ../rules/lineup { puzzle_at }
 import ../rules/link
 import ../rules/tour { levels }
 
 with test_tabs
 
-fn in_fours(route: [Vector]) -> List<Vector> { seen_along(route, 4.0, 4.0) }
 fn ink_along(route: [Vector]) -> Ink { Ink { stroke: stroke_along(in_fours(route)) } }
-fn drag(tab: BrowserTab, corners: [(Int, Int)]) { draw_through(tab, in_fours(path(corners))) }
-fn reading(tab: BrowserTab) -> List<Text> { tab.texts(css(".reading strong")) }
 
 // Moving the pointer along a whole curve is slow, so this opens a level with its trace as the kept
 // sketch. The trace may go on through some more corners.
@@ -30,7 +28,7 @@ fn open_traced(number: Int, beyond: List<(Int, Int)> = []) -> BrowserTab {
   tab
 }
 
-// The ticket allows a cut's end to be 2 from its place.
+// A cut's end is rounded to whole units, and so was the ink, so it may be 2 from its place.
 fn is_cut_at(end: Vector?, x: F64, y: F64) -> Bool {
   end is some(place) and place.distance_to(Vector { x, y }) <= 2.0
 }
@@ -105,11 +103,11 @@ test "in a challenge, one rub takes two strokes, and the eraser is off on the ne
   set_time_limit(120s)
   lines = [path([(-100, -180), (-10, -180)]), path([(10, -180), (100, -180)])]
   var drafts = ChallengeDrafts {}
-  sketch = (lines[..] + [puzzle_at(lineup_a(), 0).path]).map(route => ink_along(route))
-  drafts.keep(Turn { lineup: lineup_a(), index: 0 }, sketch)
+  sketch = (lines[..] + [puzzle_at(sample_lineup(), 0).path]).map(route => ink_along(route))
+  drafts.keep(Turn { lineup: sample_lineup(), index: 0 }, sketch)
   tab = open_game()
   tab.store(:local, "challenge-sketches", json.encode(drafts))
-  tab.visit(link_a)
+  tab.visit(sample_link)
   before = ink_on(tab)
   tab.click("Eraser")
   drag(tab, [(-100, -180), (100, -180)])
@@ -178,7 +176,7 @@ test "the ink goes during a rub, and whatever interrupts the rub keeps what it t
 
 test "a rub that only shortens a stroke is kept, and so is undoing it" {
   set_time_limit(120s)
-  address = each("/", "/?puzzle=road-2-0", link_a)
+  address = each("/", "/?puzzle=road-2-0", sample_link)
   tab = open_with_line(address: address)
   start_rub(tab)
   tab.pointer_up()
@@ -227,7 +225,7 @@ test "rubbing out the turn that was too quick ends its warning, and rubbing else
   draw(tab, [(-80, -60)])
   expect tab.count(css(".ink.too-quick")) == 1 and tab.is_visible(css(".warning"))
   draw(tab, [(0, 0)])
-  expect tab.count(css(".ink")) == 3 and not tab.is_visible(css(".warning"))
+  expect strokes(tab) == 3 and not tab.is_visible(css(".warning"))
 }
 
 // This goes by the board's size on the screen.
@@ -302,7 +300,7 @@ test "the board shows right into its corners, where the pen may be held" {
     draw_through(tab, [Vector { x: x * corner.x, y: y * corner.y }, Vector {}])
   }
 
-  expect tab.count(css(".ink")) == 4
+  expect strokes(tab) == 4
 }
 
 test "a kept sketch comes back as it was, and the keys go on from the nearest place that shows" {

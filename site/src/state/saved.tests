@@ -1,11 +1,9 @@
 import random
 import test_tabs { BrowserTab, css, wait }
-import ../page_helpers { draw, draw_cycloid, open_game, places_of, roll }
+import ../page_helpers { draw, draw_cycloid, ink_on, marks_on, open_game, places_of, roll, strokes }
 import ../rules/helpers { path }
 
 with test_tabs
-
-fn strokes(tab: BrowserTab) -> Int { tab.count(css(".ink")) }
 
 test "each level keeps its sketch, and so does a surprise, even after a reload" {
   set_time_limit(120s)
@@ -75,11 +73,7 @@ test "a stroke that's still being drawn by keyboard outlasts a reload" {
 const codes: List<Text> = ["road-2-4", "ring-2-1-4", "ring-4-2-4", "road-2-0"]
 
 // A stroke is known by how far down the board it is.
-fn heights(tab: BrowserTab) -> List<Int> {
-  List.filled_by(strokes(tab), i => {
-    places_of(tab, "#board > :nth-child({i + 1} of .ink)")[0].y.to_int_clamped()
-  })
-}
+fn heights(tab: BrowserTab) -> List<Int> { ink_on(tab).map(places => places[0].y.to_int_clamped()) }
 
 test "however the player comes and goes, the board has just what was left on that puzzle" {
   set_time_limit(120s)
@@ -123,7 +117,7 @@ test "with storage full, a sketch lasts while the page does, and the game plays 
   tab.click("2. The axle")
   draw(tab, [(-400, 0), (400, 0)])
   roll(tab)
-  expect tab.texts(css(".mark b")) == ["100", "100"]
+  expect marks_on(tab) == ["100", "100"]
   tab.click("1. A spot on a tire")
   expect heights(tab) == [0]
 }

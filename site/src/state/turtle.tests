@@ -1,5 +1,7 @@
 import test_tabs { BrowserTab, css, wait }
-import ../page_helpers { draw, ink_on, is_at, is_erasing, open_game, places_of, point_at }
+import ../page_helpers {
+  draw, ink_on, is_at, is_erasing, marks_on, open_game, places_of, point_at, strokes,
+}
 import ../rules/helpers { path }
 
 with test_tabs
@@ -14,7 +16,7 @@ test "a round can be played by keyboard alone" {
   press_often(tab, "up", 80)
   tab.press("r")
   tab.press("enter")
-  expect tab.texts(css(".mark b")) == ["100", "100"]
+  expect marks_on(tab) == ["100", "100"]
   expect tab.is_focused(css(".result"))
 }
 
@@ -35,17 +37,17 @@ test "after an undo or a redo, the keys go on from the end of the sketch" {
   press_often(tab, "up", 5)
   tab.press("ctrl+z")
   press_often(tab, "left", 1)
-  expect tab.count(css(".ink")) == 0 and is_at(tab, ".nib", -400.0, -63.7)
+  expect strokes(tab) == 0 and is_at(tab, ".nib", -400.0, -63.7)
   tab.press("ctrl+shift+z")
   press_often(tab, "left", 1)
-  expect tab.count(css(".ink")) == 1 and is_at(tab, ".nib", -350.0, -64.0)
+  expect strokes(tab) == 1 and is_at(tab, ".nib", -350.0, -64.0)
 }
 
 test "a pointer can take over from the keyboard" {
   tab = open_game()
   press_often(tab, "up", 5)
   draw(tab, [(0, 0), (90, 0)])
-  expect tab.count(css(".ink")) == 2
+  expect strokes(tab) == 2
 }
 
 test "rolling in the middle of a stroke keeps it, and then no key or move can disturb the round" {

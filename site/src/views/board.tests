@@ -1,5 +1,5 @@
 import test_tabs { css }
-import ../page_helpers { draw, is_at, open_game, places_of, point_at }
+import ../page_helpers { draw, is_at, open_game, places_of, point_at, strokes }
 import ../rules/helpers { path }
 
 with test_tabs
@@ -39,9 +39,9 @@ test "Undo takes back a stroke, or a Clear" {
   draw(tab, [(0, 0), (90, 0)])
   draw(tab, [(0, 90), (90, 90)])
   tab.click("Clear")
-  expect tab.count(css(".ink")) == 0
+  expect strokes(tab) == 0
   tab.click("Undo")
-  expect tab.count(css(".ink")) == 2
+  expect strokes(tab) == 2
   tab.click("Undo")
   expect places_of(tab, ".ink") == path([(0, 0), (90, 0)])
 }
@@ -49,7 +49,7 @@ test "Undo takes back a stroke, or a Clear" {
 test "a click leaves no ink" {
   tab = open_game()
   draw(tab, [(0, 0)])
-  expect tab.count(css(".ink")) == 0 and tab.is_disabled("Undo")
+  expect strokes(tab) == 0 and tab.is_disabled("Undo")
 }
 
 test "a second finger is ignored, and an interrupted stroke is kept" {

@@ -1,6 +1,8 @@
 import test_tabs { BrowserTab, css, wait }
-import ../page_helpers { draw, kicker, link_a, open_game, open_prepared, play_all, roll }
-import ../rules/helpers { codes_a, in_lowest_terms, lineup_a }
+import ../page_helpers {
+  draw, kicker, open_game, open_prepared, play_all, roll, sample_link, strokes,
+}
+import ../rules/helpers { in_lowest_terms, sample_codes, sample_lineup }
 import ../rules/link { read_code, read_lineup }
 import ../rules/tour { levels }
 
@@ -50,17 +52,17 @@ test "the list has each one's progress and stars, but not those of a wheel that'
   expect listed(tab, "> :not(small)")
     == ["0 of 5 handed in", "0 of 15 stars", "5 of 5 handed in", "9 of 15 stars"]
   choose(tab, 2)
-  expect tab.count(css(".picture")) == 5 and tab.address() == link_a
+  expect tab.count(css(".picture")) == 5 and tab.address() == sample_link
 }
 
 test "coming back by the list gives the sketch as it was left" {
-  tab = open_game(address: link_a)
+  tab = open_game(address: sample_link)
   for y in [0, 40, 80] { draw(tab, [(0, y), (90, y)]) }
   tab.click("4. A train wheel's flange")
   choose(tab, 1)
-  expect tab.count(css(".ink")) == 3
+  expect strokes(tab) == 3
   tab.click("Undo")
-  expect tab.count(css(".ink")) == 2
+  expect strokes(tab) == 2
 }
 
 test "the eleventh challenge drops the one that was started first, with its sketch" {
@@ -69,17 +71,17 @@ test "the eleventh challenge drops the one that was started first, with its sket
   roll(tab)
   for _ in 0..9 { start_new(tab) }
   choose(tab, 10)
-  expect kicker(tab)[0] == "Puzzle 2 of 5" and tab.count(css(".ink")) == 1
-  expect codes(tab).find(codes_a) == 9
+  expect kicker(tab)[0] == "Puzzle 2 of 5" and strokes(tab) == 1
+  expect codes(tab).find(sample_codes) == 9
   start_new(tab)
-  expect codes(tab).size == 10 and not codes(tab).has(codes_a)
+  expect codes(tab).size == 10 and not codes(tab).has(sample_codes)
   expect tab.stored(:local, "challenge-sketches") == `{"sketches":[]}`
-  tab.visit(link_a)
-  expect kicker(tab) == ["Puzzle 1 of 5", "0 of 15 stars"] and tab.count(css(".ink")) == 0
+  tab.visit(sample_link)
+  expect kicker(tab) == ["Puzzle 1 of 5", "0 of 15 stars"] and strokes(tab) == 0
 }
 
 test "a kept challenge whose puzzles have been damaged gets a notice" {
-  tab = open_game(address: link_a)
+  tab = open_game(address: sample_link)
   stored = tab.stored(:local, "challenges") else panic("it wasn't stored")
   tab.store(:local, "challenges", stored.replace(`"reach":4`, `"reach":5`))
   tab.visit("/")
@@ -89,8 +91,8 @@ test "a kept challenge whose puzzles have been damaged gets a notice" {
 
 test "200 surprises are nothing like a level, or a puzzle that's waiting in a challenge" {
   set_time_limit(120s)
-  tab = open_game(address: link_a)
-  banned = levels.map(level => level.arrangement) + lineup_a()
+  tab = open_game(address: sample_link)
+  banned = levels.map(level => level.arrangement) + sample_lineup()
   for _ in 0..200 {
     tab.click("Surprise me")
     dealt = read_code(tab.address().replace("/?puzzle=", "")) else panic("it isn't a puzzle")

@@ -1,5 +1,5 @@
 import test_tabs { css }
-import ../page_helpers { draw, is_erasing, open_game, roll }
+import ../page_helpers { draw, is_erasing, kicker, open_game, roll }
 import ../rules/tour { levels }
 
 with test_tabs
@@ -19,7 +19,7 @@ test "a link opens its puzzle, and the same link can be copied" {
 test "a link can't get around the rule about small loops" {
   tab = open_game(address: each("/?puzzle=road-2-5", "/?puzzle=nonsense"))
   expect tab.is_visible("That link isn't a puzzle that can be played, so here's the tour.")
-  expect tab.is_visible("Puzzle 1 of 18")
+  expect kicker(tab)[0] == "Puzzle 1 of 18"
 }
 
 test "a surprise is a new puzzle, which a reload keeps" {
@@ -38,7 +38,7 @@ test "surprises stay in free play" {
   tab = open_game()
   for _ in 0..25 {
     tab.click("Surprise me")
-    expect tab.texts(css(".kicker span"))[0] == "Free play"
+    expect kicker(tab)[0] == "Free play"
   }
 }
 

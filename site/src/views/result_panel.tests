@@ -1,5 +1,7 @@
 import test_tabs { css, wait }
-import ../page_helpers { draw, draw_cycloid, is_at, open_game, places_of, point_at, roll }
+import ../page_helpers {
+  draw, draw_cycloid, is_at, marks_on, open_game, places_of, point_at, roll, strokes,
+}
 
 with test_tabs
 
@@ -44,14 +46,14 @@ test "a speck is told that it was too little to judge, but only after the hand-i
   tab.click("Try again")
   draw(tab, [(-400, 0), (-230, 0)])
   roll(tab)
-  expect tab.texts(css(".mark b"))[1] == "100" and not tab.screen().contains("too little")
+  expect marks_on(tab)[1] == "100" and not tab.screen().contains("too little")
 }
 
 test "the board gives no verdicts on a speck" {
   tab = open_game(address: "/?puzzle=ring-2-1-4")
   draw(tab, [(275, 0), (295, 0)])
   roll(tab)
-  expect tab.texts(css(".mark b"))[1] == "0" and tab.count(css(".verdict")) == 0
+  expect marks_on(tab)[1] == "0" and tab.count(css(".verdict")) == 0
 }
 
 test "a slow sketch gets the same marks as a quick one" {
@@ -84,7 +86,7 @@ test "the sketch can't be touched up once the wheel is rolling" {
   draw(tab, [(0, 50), (90, 50)])
   tab.click("Skip to the end")
   draw(tab, [(0, 90), (90, 90)])
-  expect tab.count(css(".ink")) == 1
+  expect strokes(tab) == 1
 }
 
 test "the wheel can be wound by hand, and trying again stops a replay and hides the answer" {
@@ -99,7 +101,7 @@ test "the wheel can be wound by hand, and trying again stops a replay and hides 
   tab.click("Replay")
   tab.click("Try again")
   wait(6s)
-  expect tab.count(css(".ink")) == 0 and is_at(tab, ".dot", -400.0, -63.7)
+  expect strokes(tab) == 0 and is_at(tab, ".dot", -400.0, -63.7)
   expect places_of(tab, ".truth").all(place => place.x < -330.0)
 }
 

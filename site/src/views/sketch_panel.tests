@@ -1,6 +1,6 @@
 import random
 import test_tabs { BrowserTab, css, role }
-import ../page_helpers { draw, draw_through, open_game, point_at, roll }
+import ../page_helpers { draw, draw_through, marks_on, open_game, point_at, roll, strokes }
 import ../rules/helpers { Fives, breaks_the_pace, corners_after, path, seen_along }
 import ../rules/tour { levels }
 
@@ -34,7 +34,7 @@ test "a slower trace of two coins has no warning" {
   draw_through(tab, seen_along(levels[13].puzzle().path, 10.0, 10.0))
   expect warned(tab) == (0, false)
   roll(tab)
-  expect tab.texts(css(".mark b")) == ["100", "100"]
+  expect marks_on(tab) == ["100", "100"]
 }
 
 test "a straight stroke may be as quick as it likes" {
@@ -42,7 +42,7 @@ test "a straight stroke may be as quick as it likes" {
   draw(tab, List.filled_by(9, i => (100 * i - 400, 0)))
   expect warned(tab) == (0, false)
   roll(tab)
-  expect tab.texts(css(".mark b")) == ["100", "100"]
+  expect marks_on(tab) == ["100", "100"]
 }
 
 test "the same V is too quick with 40 between places, but not with 5 or 20" {
@@ -52,7 +52,7 @@ test "the same V is too quick with 40 between places, but not with 5 or 20" {
   for stride in [5.0, 20.0] { draw_through(tab, seen_along(v, stride, stride)) }
   expect warned(tab) == (0, false)
   draw_through(tab, seen_along(v, 40.0, 40.0))
-  expect warned(tab) == (1, true) and tab.count(css(".ink")) == 3
+  expect warned(tab) == (1, true) and strokes(tab) == 3
 }
 
 test "a stroke isn't called too quick until it ends" {
@@ -71,7 +71,7 @@ test "a stroke by keyboard is never too quick, even one that starts off the boar
   tab = open_game()
   draw(tab, [(0, 200), (0, 300)])
   for name in ["up", "up", "up", "space"] { tab.press_in(css("#board"), name) }
-  expect tab.count(css(".ink")) == 2 and warned(tab) == (0, false)
+  expect strokes(tab) == 2 and warned(tab) == (0, false)
 }
 
 test "a stroke is warned of just if it turns by over 30 degrees beside a gap of over 20" {

@@ -1,6 +1,6 @@
 import test_tabs { BrowserTab, css, wait }
 import ../page_helpers {
-  draw, kicker, link_a, marks_on, open_game, open_prepared, places_of, play_all, roll,
+  draw, kicker, marks_on, open_game, open_prepared, places_of, play_all, roll, sample_link,
 }
 import ../rules/helpers { path }
 
@@ -60,7 +60,7 @@ test "the summary works by keyboard" {
 
 test "the summary fits a phone either way up" {
   set_time_limit(120s)
-  tab = open_prepared(address: "{link_a}&marks={List.filled(5, "100-100").join(",")}")
+  tab = open_prepared(address: "{sample_link}&marks={List.filled(5, "100-100").join(",")}")
   (width, height) = each((320, 640), (844, 390))
   tab.resize(width, height)
   play_all(tab)
@@ -73,8 +73,8 @@ test "the summary fits a phone either way up" {
   expect tab.bounding_box(css(".summary h2")).y >= 0.0
 }
 
-const first_friend = "{link_a}&marks=79-100,79-100,79-100,79-100,29-100"
-const my_link = "{link_a}&marks=100-100,0-0,100-100,0-0,100-100"
+const first_friend = "{sample_link}&marks=79-100,79-100,79-100,79-100,29-100"
+const my_link = "{sample_link}&marks=100-100,0-0,100-100,0-0,100-100"
 
 fn copied_path(tab: BrowserTab) -> Text {
   tab.click("Copy link")
@@ -86,14 +86,14 @@ fn friends(tab: BrowserTab) -> List<Text> { tab.texts(css(".friend")) }
 
 test "a copied link has my marks once all five are handed in, and never a friend's" {
   set_time_limit(120s)
-  tab = open_prepared(address: each(link_a, first_friend))
+  tab = open_prepared(address: each(sample_link, first_friend))
   for _ in 0..4 {
-    expect copied_path(tab) == link_a
+    expect copied_path(tab) == sample_link
     roll(tab)
     tab.click("Next")
   }
 
-  expect copied_path(tab) == link_a
+  expect copied_path(tab) == sample_link
   tab.click("Roll the wheel")
   expect copied_path(tab) == my_link
   tab.reload()
@@ -103,7 +103,7 @@ test "a copied link has my marks once all five are handed in, and never a friend
 test "each of a friend's pairs shows only once my own wheel has stopped" {
   set_time_limit(120s)
   tab = open_prepared(address: first_friend)
-  expect tab.address() == link_a and not tab.screen().contains("79")
+  expect tab.address() == sample_link and not tab.screen().contains("79")
   tab.click("Roll the wheel")
   wait(2s)
   expect friends(tab).is_empty() and not tab.screen().contains("79")
@@ -129,7 +129,7 @@ test "a later friend's marks replace the last, and bad ones are ignored with a n
   set_time_limit(120s)
   tab = open_prepared(address: first_friend)
   play_all(tab)
-  later = open_game(address: "{link_a}&marks=90-90,79-100,79-79,50-50,29-100")
+  later = open_game(address: "{sample_link}&marks=90-90,79-100,79-79,50-50,29-100")
   tab.reload()
   for each_tab in [tab, later] {
     expect each_tab.texts(css(".totals dd"))
@@ -143,20 +143,20 @@ test "a later friend's marks replace the last, and bad ones are ignored with a n
     ("&marks=1-1,1-1,1-1,1-1", true),
     ("&marks=1-1,1-1,101-1,1-1,1-1", true),
   ] {
-    tab.visit(link_a + marks)
+    tab.visit(sample_link + marks)
     expect tab.is_visible("It's a draw, at 9 stars and 600 in all.")
     expect tab.is_visible("The marks in that link can't be read, so they've been ignored.")
       == is_bad
   }
 }
 
-fn link_with(pair: Str) -> Text { "{link_a}&marks={List<Text>.filled(5, pair).join(",")}" }
+fn link_with(pair: Str) -> Text { "{sample_link}&marks={List<Text>.filled(5, pair).join(",")}" }
 
 test "opening my own link leaves a friend's marks alone, and is a draw if there are none" {
   set_time_limit(120s)
   (address, verdict) = each(
     (link_with("100-100"), "Your friend wins, by 15 stars to 0."),
-    (link_a, "It's a draw, at 0 stars and 0 in all."),
+    (sample_link, "It's a draw, at 0 stars and 0 in all."),
   )
   tab = open_game(address: address)
   for number in 1..=5 {
@@ -165,7 +165,7 @@ test "opening my own link leaves a friend's marks alone, and is a draw if there 
     tab.click(if number < 5 { "Next" } else { "Summary" })
   }
 
-  expect tab.is_visible(verdict) == (address != link_a)
+  expect tab.is_visible(verdict) == (address != sample_link)
   tab.visit(copied_path(tab))
   expect tab.is_visible(verdict)
   tab.reload()

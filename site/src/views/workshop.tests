@@ -1,5 +1,5 @@
 import test_tabs { css }
-import ../page_helpers { draw, open_game }
+import ../page_helpers { draw, open_game, strokes }
 
 with test_tabs
 
@@ -39,7 +39,7 @@ test "leaving the workshop keeps both the sketch and the design" {
   tab.click("Build your own")
   tab.type("Fixed size", "7")
   tab.press("escape")
-  expect tab.count(css(".ink")) == 1
+  expect strokes(tab) == 1
   tab.click("Build your own")
   expect tab.value("Fixed size") == "7"
 }
