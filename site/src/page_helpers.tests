@@ -3,9 +3,12 @@ import json
 import math { tau }
 import test_tabs { BrowserTab, css, open_blank_tab }
 import ./rules/challenge_drafts { ChallengeDrafts, Turn }
+import ./rules/drafts { Drafts }
 import ./rules/helpers { in_fours, path, sample_codes, sample_lineup, seen_along, stroke_along }
 import ./rules/lineup { puzzle_at }
+import ./rules/link
 import ./rules/pace { Ink }
+import ./rules/tour { levels }
 import ./rules/vector { Vector }
 
 // Fewer frames make the long rolls quick to test.
@@ -75,6 +78,20 @@ pub fn draw_cycloid(tab: BrowserTab) {
     t = tau * F64(i) / 12.0
     ((63.66 * (t + t.sin()) - 400.0).to_int_clamped(), (-63.66 * t.cos()).to_int_clamped())
   }))
+}
+
+pub fn ink_along(route: [Vector]) -> Ink { Ink { stroke: stroke_along(in_fours(route)) } }
+
+// Moving the pointer along a whole curve is slow, so this opens a level with its trace as the kept
+// sketch. The trace may go on through some more corners.
+pub fn open_traced(number: Int, beyond: List<(Int, Int)> = []) -> BrowserTab {
+  level = levels[number - 1]
+  var drafts = Drafts {}
+  drafts.keep(level.arrangement, [ink_along(level.puzzle().path + path(beyond))])
+  tab = open_game()
+  tab.store(:local, "sketches", json.encode(drafts))
+  tab.visit("/?puzzle={link.code_for(level.arrangement)}")
+  tab
 }
 
 pub fn roll(tab: BrowserTab) {

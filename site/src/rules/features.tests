@@ -1,13 +1,6 @@
-import math { tau }
-import ./helpers { path }
+// Reading sharp points from a sketch. Loops are in loops.tests.
+import ./helpers { counts, path }
 import ./joining { lines_from }
-import ./vector { clock_hand }
-
-// Gives the number of loops, and then of sharp points.
-fn counts(paths: [List<Vector>]) -> (Int, Int) {
-  features = features_of(lines_from(paths))
-  (features.loops.size, features.sharp_points.size)
-}
 
 test "a wave, a wobble and a hook at the end aren't features" {
   wave = List.filled_by(600, x => Vector { x: F64(x), y: 40.0 * (F64(x) / 40.0).sin() })
@@ -28,50 +21,12 @@ test "two strokes that meet at an angle make a sharp point" {
   expect counts([path([(0, 0), (60, 80)]), path([(130, 0), (70, 84)])]) == (0, 1)
 }
 
-test "a loop is measured, and its corners aren't sharp points" {
-  square = path([(-100, 0), (60, 0), (60, 60), (0, 60), (0, -100)])
-  expect counts([square]) == (1, 0)
-  found = features_of(lines_from([square])).loops[0]
-  expect found.width.is_near(60.0, 2.0)
-  expect found.middle.distance_to(Vector { x: 30.0, y: 30.0 }) < 2.0
-}
-
-test "a loop is found where its two passes run along the same row as they cross" {
-  (joins, leaves, down) = (each(-40, -20), each(20, 40), each(1, -1))
-
-  // The ends lead away, or this would be a closed line that overlaps itself.
-  first_pass = [(-200, -150), (-100, -12), (-30, 0), (30, 0), (100, 12)]
-  second_pass = [(-100, 12), (joins, 0), (leaves, 0), (100, -12), (200, -150)]
-  corners = first_pass[..] + [(100, 90), (-100, 90)] + second_pass
-  expect counts([path(corners.map(((x, y)) => (x, down * y)))]).0 == 1
-}
-
 test "a sharp point whose sides just cross is still a sharp point" {
   expect counts([path([(0, 0), (53, 100), (47, 100), (100, 0)])]) == (0, 1)
 }
 
-test "loops that overlap their neighbors are each counted once" {
-  coil =
-    List.filled_by(301, i => Vector { x: 0.5 * F64(i) } + clock_hand(tau * F64(i) / 100.0) * 50.0)
-  expect counts([coil]) == (3, 0)
-}
-
-test "a five-pointed star has no loops, and its first corner counts" {
-  star = List.filled_by(6, i => clock_hand(tau * 0.4 * F64(i)) * 200.0)
-  expect counts([star]) == (0, 5)
-}
-
 test "a line that's drawn there and back has two sharp points and no loop" {
   expect counts([path([(0, 0), (290, -4), (-290, 6), (0, -3)])]) == (0, 2)
-}
-
-test "a figure of eight has two loops" {
-  eight = List.filled_by(101, i => {
-    t = tau * F64(i) / 100.0 + 0.5
-    Vector { x: 290.0 * t.sin(), y: 90.0 * (2.0 * t).sin() }
-  })
-
-  expect counts([eight]) == (2, 0)
 }
 
 test "a pen that turns back makes a sharp point even on old ink, but only once in each place" {
@@ -100,19 +55,6 @@ test "two sharp points whose tips touch are still two" {
 test "a stroke that turns from one line onto another, where they cross, adds nothing" {
   cross = [path([(-200, 0), (200, 0)]), path([(0, -200), (0, 200)])]
   expect counts(cross[..] + [path([(-100, 2), (2, 2), (2, 100)])]) == (0, 0)
-}
-
-test "a loop counts once if the pen goes around it twice" {
-  around = [(60, 0), (60, 60), (0, 60), (0, 0)]
-  expect counts([path([(-100, 0)][..] + around + around + [(0, -100)])]) == (1, 0)
-}
-
-test "a circle by itself is no loop, however often the pen goes around it" {
-  spiral = List.filled_by(60 * each(1, 2, 3) + 1, i => {
-    clock_hand(tau * F64(i) / 60.0) * 40.0 + Vector { x: F64(i) / 20.0 }
-  })
-
-  expect counts([spiral]) == (0, 0)
 }
 
 // Its ends are trimmed until it closes with 11 beads, which is less than a sharp point is read

@@ -1,6 +1,8 @@
 // What the tests of the rules share: puzzles to try, ways to draw on them, and their marks.
 import random
 import ./arrangement { Arrangement, CircleSize, Ratio, Reach, Track, Turns }
+import ./features { features_of }
+import ./joining { lines_from }
 import ./lineup { Lineup }
 import ./link { read_lineup }
 import ./marks { Marks, Report, report_on }
@@ -85,6 +87,12 @@ pub fn marks_for(puzzle: Puzzle, routes: [List<Vector>]) -> Marks {
 }
 
 pub const full_marks = Marks { closeness: 100, shape: 100 }
+
+// Gives the number of loops that are read from some paths, and then of sharp points.
+pub fn counts(paths: [List<Vector>]) -> (Int, Int) {
+  features = features_of(lines_from(paths))
+  (features.loops.size, features.sharp_points.size)
+}
 
 // Where a device sees a pen that follows a route at a steady speed, even through its sharp points.
 // It's seen at both ends, after `first` units, and every `stride` units from there on.

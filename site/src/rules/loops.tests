@@ -1,12 +1,67 @@
-// A star crosses itself, but it has no loops, even when it's drawn a little unevenly.
+// Reading loops from a sketch: first what is one, and then the woven curves that have none.
 import math { tau }
 import random
 import ./arrangement { Arrangement, Ratio }
 import ./features { features_of }
-import ./helpers { Curve, full_marks, in_fours, marks_for, path, puzzles_with_reach, stroke_along }
+import ./helpers {
+  Curve, counts, full_marks, in_fours, marks_for, path, puzzles_with_reach, stroke_along,
+}
+import ./joining { lines_from }
 import ./marks { lines_of }
 import ./puzzle { Puzzle }
 import ./tour { levels }
+import ./vector { clock_hand }
+
+test "a loop is measured, and its corners aren't sharp points" {
+  square = path([(-100, 0), (60, 0), (60, 60), (0, 60), (0, -100)])
+  expect counts([square]) == (1, 0)
+  found = features_of(lines_from([square])).loops[0]
+  expect found.width.is_near(60.0, 2.0)
+  expect found.middle.distance_to(Vector { x: 30.0, y: 30.0 }) < 2.0
+}
+
+test "a loop is found where its two passes run along the same row as they cross" {
+  (joins, leaves, down) = (each(-40, -20), each(20, 40), each(1, -1))
+
+  // The ends lead away, or this would be a closed line that overlaps itself.
+  first_pass = [(-200, -150), (-100, -12), (-30, 0), (30, 0), (100, 12)]
+  second_pass = [(-100, 12), (joins, 0), (leaves, 0), (100, -12), (200, -150)]
+  corners = first_pass[..] + [(100, 90), (-100, 90)] + second_pass
+  expect counts([path(corners.map(((x, y)) => (x, down * y)))]).0 == 1
+}
+
+test "loops that overlap their neighbors are each counted once" {
+  coil =
+    List.filled_by(301, i => Vector { x: 0.5 * F64(i) } + clock_hand(tau * F64(i) / 100.0) * 50.0)
+  expect counts([coil]) == (3, 0)
+}
+
+test "a figure of eight has two loops" {
+  eight = List.filled_by(101, i => {
+    t = tau * F64(i) / 100.0 + 0.5
+    Vector { x: 290.0 * t.sin(), y: 90.0 * (2.0 * t).sin() }
+  })
+
+  expect counts([eight]) == (2, 0)
+}
+
+test "a loop counts once if the pen goes around it twice" {
+  around = [(60, 0), (60, 60), (0, 60), (0, 0)]
+  expect counts([path([(-100, 0)][..] + around + around + [(0, -100)])]) == (1, 0)
+}
+
+test "a circle by itself is no loop, however often the pen goes around it" {
+  spiral = List.filled_by(60 * each(1, 2, 3) + 1, i => {
+    clock_hand(tau * F64(i) / 60.0) * 40.0 + Vector { x: F64(i) / 20.0 }
+  })
+
+  expect counts([spiral]) == (0, 0)
+}
+
+test "a five-pointed star has no loops, and its first corner counts" {
+  star = List.filled_by(6, i => clock_hand(tau * 0.4 * F64(i)) * 200.0)
+  expect counts([star]) == (0, 5)
+}
 
 // Each side is a parabola whose middle bows toward the board's.
 fn star(bows: [Int]) -> List<Vector> {

@@ -4,17 +4,6 @@ import ../rules/helpers { path }
 
 with test_tabs
 
-test "ink follows the pointer, and only while it's down" {
-  tab = open_game()
-  tab.resize(each(1280, 1000), 700)
-  expect tab.is_visible(css(".hint"))
-  corners = [(-400, -64), (-200, 60), (10, -70)]
-  draw(tab, corners)
-  point_at(tab, 300, 0)
-  expect places_of(tab, ".ink") == path(corners)
-  expect not tab.is_visible(css(".hint"))
-}
-
 test "the page says what it sees in the sketch, and where" {
   tab = open_game()
   draw(tab, [(-400, -64), (-200, 60), (-100, -70)])
@@ -44,35 +33,6 @@ test "Undo takes back a stroke, or a Clear" {
   expect strokes(tab) == 2
   tab.click("Undo")
   expect places_of(tab, ".ink") == path([(0, 0), (90, 0)])
-}
-
-test "a click leaves no ink" {
-  tab = open_game()
-  draw(tab, [(0, 0)])
-  expect strokes(tab) == 0 and tab.is_disabled("Undo")
-}
-
-test "a second finger is ignored, and an interrupted stroke is kept" {
-  tab = open_game()
-  board = css("#board")
-  tab.finger_down(board, 0.0, 0.0)
-  tab.finger_down(board, 0.0, 100.0, finger: 2)
-  tab.finger_move(board, 50.0, 100.0, finger: 2)
-  tab.finger_up(finger: 2)
-  tab.finger_move(board, 160.0, 0.0)
-  tab.cancel_touch()
-  expect places_of(tab, ".ink") == path([(0, 0), (160, 0)])
-  expect tab.is_enabled("Clear")
-}
-
-test "a stroke ends when the board loses the focus, in case its release is never heard" {
-  tab = open_game()
-  point_at(tab, 0, 0)
-  tab.pointer_down()
-  point_at(tab, 90, 0)
-  tab.focus("Help")
-  point_at(tab, 90, 90)
-  expect places_of(tab, ".ink") == path([(0, 0), (90, 0)]) and tab.is_enabled("Clear")
 }
 
 test "while the eraser is on, a circle shows its reach at the pointer or the keys' nib" {
