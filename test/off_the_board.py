@@ -1,10 +1,8 @@
-#!/usr/bin/env python3
+#!/usr/bin/env -S python3 -B
 """Runs the mouse past the board's edge in the built site. These strokes are too long for a page test."""
-import json, math, sys, time
+import math
 
-sys.dont_write_bytecode = True
-from between_frames import in_chromium
-from long_rub import HELPERS
+from game import open_game
 
 # These are road-3-4 and ring-5-1-8, from the textbook's formulas.
 TURN = [math.tau * i / 3000 for i in range(3001)]
@@ -26,49 +24,36 @@ def in_fours(route):
     return places + [route[-1]]
 
 
-def check(tab, url):
-    tab.call("Emulation.setDeviceMetricsOverride", width=1280, height=800, deviceScaleFactor=1, mobile=False)
+def follow(game, route):
+    game.drag(in_fours(route), per_frame=10)
 
-    def visit(code):
-        tab.run("window.is_old = true")
-        tab.call("Page.navigate", url=f"{url}?puzzle={code}")
-        while not tab.run("!window.is_old && document.querySelector('#board') != null"):
-            time.sleep(0.01)
-        tab.run(HELPERS)
 
-    def drag(route):
-        return tab.run(f"drag({json.dumps(in_fours(route))}, 10).then(ink)")
-
-    def rub(route):
-        tab.run("press('Eraser')")
-        return drag(route)
-
-    def marks():
-        return tab.run("result().then(() => all('.mark b').map((mark) => Number(mark.textContent)))")
-
+with open_game() as game:
     # A slip ends at the edge, so all of it can be rubbed out.
     for is_mended, expected in [(False, [95, 100]), (True, [100, 100])]:
-        visit("road-3-4")
-        ends = [stroke[-1] for stroke in drag(ARCHES + [(800, -42)])]
-        assert ends == [[490, -42]], ends
+        game.visit("/?puzzle=road-3-4")
+        follow(game, ARCHES + [(800, -42)])
+        assert (ends := [stroke[-1] for stroke in game.ink()]) == [[490, -42]], ends
         if is_mended:
-            rub([(420, -42), (490, -42)])
-        assert (got := marks()) == expected, got
+            game.press("Eraser")
+            follow(game, [(420, -42), (490, -42)])
+        game.roll()
+        assert (marks := game.marks()) == expected, marks
 
     # A board that looks blank is blank.
-    visit("road-3-0")
-    drag([(400, 0), (700, 0)])
-    assert rub([(400, 0), (488, 0)]) == []
-    disabled = tab.run("all('button:disabled').map((button) => button.textContent.trim())")
+    game.visit("/?puzzle=road-3-0")
+    follow(game, [(400, 0), (700, 0)])
+    game.press("Eraser")
+    follow(game, [(400, 0), (488, 0)])
+    assert game.ink() == []
+    disabled = game.texts("button:disabled")
     assert "Eraser" in disabled and "Roll the wheel" in disabled, disabled
-    assert tab.run("all('.tools [aria-pressed=true]').length") == 0
+    assert game.texts(".tools [aria-pressed=true]") == []
 
     # A loop that pokes over the edge is still a loop, in one stroke.
-    visit("ring-5-1-8")
-    tops = [min(y for _, y in stroke) for stroke in drag([(1.15 * x, 1.15 * y) for x, y in FLOWER])]
-    assert tops == [-325], tops
-    assert tab.run("all('.reading strong')[0].textContent") == "5 loops and no sharp points"
-    assert marks()[1] == 100
-
-
-in_chromium(check)
+    game.visit("/?puzzle=ring-5-1-8")
+    follow(game, [(1.15 * x, 1.15 * y) for x, y in FLOWER])
+    assert (tops := [min(y for _, y in stroke) for stroke in game.ink()]) == [-325], tops
+    assert game.texts(".reading strong") == ["5 loops and no sharp points"]
+    game.roll()
+    assert game.marks()[1] == 100
