@@ -70,7 +70,9 @@ pub fn draw_through(tab: BrowserTab, places: [Vector]) {
 pub fn draw(tab: BrowserTab, corners: [(Int, Int)]) { draw_through(tab, path(corners)) }
 
 // Goes the same way unhurried, which takes longer to test.
-pub fn drag(tab: BrowserTab, corners: [(Int, Int)]) { draw_through(tab, in_fours(path(corners))) }
+pub fn drag_slowly(tab: BrowserTab, corners: [(Int, Int)]) {
+  draw_through(tab, in_fours(path(corners)))
+}
 
 // Draws the first puzzle's two arches, from the textbook's formula.
 pub fn draw_cycloid(tab: BrowserTab) {
@@ -82,16 +84,21 @@ pub fn draw_cycloid(tab: BrowserTab) {
 
 pub fn ink_along(route: [Vector]) -> Ink { Ink { stroke: stroke_along(in_fours(route)) } }
 
-// Moving the pointer along a whole curve is slow, so this opens a level with its trace as the kept
-// sketch. The trace may go on through some more corners.
-pub fn open_traced(number: Int, beyond: List<(Int, Int)> = []) -> BrowserTab {
-  level = levels[number - 1]
+// Moving the pointer along a whole curve is slow, so this opens a puzzle with a route as its kept
+// sketch.
+pub fn open_with_sketch(code: Str, route: [Vector]) -> BrowserTab {
   var drafts = Drafts {}
-  drafts.keep(level.arrangement, [ink_along(level.puzzle().path + path(beyond))])
+  drafts.keep(link.read_code(code) else panic("it isn't a code"), [ink_along(route)])
   tab = open_game()
   tab.store(:local, "sketches", json.encode(drafts))
-  tab.visit("/?puzzle={link.code_for(level.arrangement)}")
+  tab.visit("/?puzzle={code}")
   tab
+}
+
+// Opens a level with its trace, which may go on through some more corners.
+pub fn open_traced(number: Int, beyond: List<(Int, Int)> = []) -> BrowserTab {
+  level = levels[number - 1]
+  open_with_sketch(link.code_for(level.arrangement), level.puzzle().path + path(beyond))
 }
 
 pub fn roll(tab: BrowserTab) {

@@ -93,6 +93,17 @@ test "two straight strokes that just miss each other have no sharp point" {
   expect marks_for(Puzzle(road(3, 0)), strokes) == full_marks
 }
 
+// This is a known limit, which README.md gives.
+test "a deltoid in dashes of 30, with gaps of 10, loses its mark for loops and points" {
+  puzzle = levels[7].puzzle()
+  curve = Curve(puzzle)
+  dashes = List.filled_by(curve.length().ceil_div(40), i => {
+    curve.traced(40 * i, min(40 * i + 30, curve.length()))
+  })
+
+  expect marks_for(puzzle, dashes) == Marks { closeness: 100, shape: 0 }
+}
+
 // Drifts steadily across a route, by `drift` in all, so that it never leaves the glow.
 fn drifting(route: [Vector], drift: Vector) -> List<Vector> {
   List.filled_by(route.size, i => route[i] + drift * (F64(i) / F64(route.size - 1) - 0.5))

@@ -1,6 +1,7 @@
 import random
 import ./helpers {
-  Curve, full_marks, marks_for, path, puzzles_with_reach, report_for, ring, road, seen_along,
+  Curve, full_marks, in_fours, marks_for, path, puzzles_with_reach, report_for, ring, road,
+  seen_along,
 }
 
 test "closeness falls with the gap, and with what's left undrawn" {
@@ -104,6 +105,12 @@ test "on the axle's journey of 800, it takes 160 of ink to get a mark for loops 
 test "the ink of all the strokes counts together" {
   strokes = [path([(-400, 0), (-315, 0)]), path([(-115, 0), (-30, 0)])]
   expect marks_for(Puzzle(road(3, 0)), strokes).shape == 100
+}
+
+test "ink that's gone over again counts again toward the fifth" {
+  (times, shape) = each((3, 0), (5, 100))
+  report = report_for(Puzzle(road(3, 0)), List.filled(times, in_fours(path([(0, 0), (40, 0)]))))
+  expect report.marks() == Marks { closeness: 14, shape } and report.has_enough_ink == (shape > 0)
 }
 
 test "ink that goes there and back counts both ways" {

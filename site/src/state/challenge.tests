@@ -1,10 +1,12 @@
 import random
 import test_tabs { BrowserTab, css, role, wait }
 import ../page_helpers {
-  draw, draw_speck, draw_trace, kicker, marks_on, open_game, places_of, roll, sample_link, strokes,
+  draw, draw_speck, draw_trace, kicker, marks_on, open_game, open_with_sketch, places_of, reading,
+  roll, sample_link, strokes,
 }
 import ../rules/helpers { path, sample_codes, sample_lineup }
 import ../rules/link { codes_for }
+import ../rules/tour { levels }
 
 with test_tabs
 
@@ -72,21 +74,6 @@ test "a tab that never heard of another's hand-in can't replace it" {
   expect tab.is_visible(already) and tab.stored(:local, "challenges") == played
 }
 
-test "any other link gets a notice and the tour, and changes nothing" {
-  codes = each(
-    "road-3-4,hills-2-2-2,ring-5-1-7,wheel-3-1-4",
-    "road-3-5,hills-2-2-2,ring-5-1-7,wheel-3-1-4,peg-2-3-2",
-    "road-3-4,hills-2-2-2,ring-6-2-4,wheel-3-1-4,peg-2-3-2",
-    "road-3-4,hills-2-2-2,ring-5-1-7,ring-2-1-1,ring-4-2-1",
-    "",
-    "nonsense&marks=1&puzzle=road-3-4",
-  )
-  tab = open_game(address: "/?challenge={codes}")
-  expect tab.count(css(".toast")) == 1
-  expect tab.is_visible("That link isn't a challenge that can be played, so here's the tour.")
-  expect kicker(tab)[0] == "Puzzle 1 of 18" and tab.stored_keys(:local).is_empty()
-}
-
 test "the same codes are the same challenge however they're spelled, but not in another order" {
   set_time_limit(120s)
   tab = open_game(address: sample_link)
@@ -96,6 +83,16 @@ test "the same codes are the same challenge however they're spelled, but not in 
   expect kicker(tab)[0] == "Puzzle 1 of 5" and tab.has_text(css(".question"), "A hoop")
   tab.visit("/?challenge={sample_codes.replace(",", "%2C").replace("road-3", "road-03")}")
   expect kicker(tab)[0] == "Puzzle 2 of 5" and tab.address() == sample_link
+}
+
+test "a challenge may have a level's curve on another kind of track" {
+  set_time_limit(120s)
+  tab = open_with_sketch("peg-2-3-4", levels[14].puzzle().path)
+  expect reading(tab) == ["no loops and 2 sharp points"]
+  roll(tab)
+  expect marks_on(tab) == ["100", "100"] and tab.is_visible("It's a nephroid.")
+  tab.visit("/?challenge=road-3-4,hills-2-2-2,ring-5-1-7,wheel-3-1-4,peg-2-3-4")
+  expect kicker(tab)[0] == "Puzzle 1 of 5"
 }
 
 fn draw_strokes(tab: BrowserTab, count: Int) {

@@ -2,8 +2,8 @@
 import json
 import test_tabs { BrowserTab, css }
 import ../page_helpers {
-  drag, draw, draw_through, ink_along, ink_on, is_erasing, kicker, marks_on, open_game, open_traced,
-  point_at, reading, roll, sample_link, strokes,
+  drag_slowly, draw, draw_through, ink_along, ink_on, is_erasing, kicker, marks_on, open_game,
+  open_traced, point_at, reading, roll, sample_link, strokes,
 }
 import ../rules/challenge_drafts { ChallengeDrafts, Turn }
 import ../rules/helpers { in_fours, path, sample_lineup }
@@ -25,7 +25,7 @@ test "a tail that spoils a trace can be rubbed out" {
   is_mended = each(false, true)
   if is_mended {
     tab.click("Eraser")
-    drag(tab, [(400, -200), (400, -82)])
+    drag_slowly(tab, [(400, -200), (400, -82)])
     expect ink_on(tab).size == 1 and reading(tab) == ["no loops and 2 sharp points"]
   }
 
@@ -95,7 +95,7 @@ test "in a challenge, one rub takes two strokes, and the eraser is off on the ne
   tab.visit(sample_link)
   before = ink_on(tab)
   tab.click("Eraser")
-  drag(tab, [(-100, -180), (100, -180)])
+  drag_slowly(tab, [(-100, -180), (100, -180)])
   expect ink_on(tab) == [before[2]]
   tab.click("Undo")
   expect ink_on(tab) == before
@@ -105,7 +105,7 @@ test "in a challenge, one rub takes two strokes, and the eraser is off on the ne
   expect marks_on(tab) == ["100", "100"]
   tab.click("Next")
   expect kicker(tab)[0] == "Puzzle 2 of 5" and not is_erasing(tab)
-  drag(tab, [(0, -180), (20, -180)])
+  drag_slowly(tab, [(0, -180), (20, -180)])
   expect ink_on(tab) == [path([(0, -180), (20, -180)])]
 }
 
@@ -114,10 +114,10 @@ test "the eraser can't be on while the sketch is blank, and the rest of its rub 
   tab = open_game(address: "/?puzzle=road-3-0")
   tab.press("e")
   expect tab.is_disabled("Eraser") and not is_erasing(tab)
-  drag(tab, [(-100, 0), (100, 0)])
+  drag_slowly(tab, [(-100, 0), (100, 0)])
   tab.press("e")
   expect is_erasing(tab)
-  drag(tab, [(-100, 0), (100, 0)])
+  drag_slowly(tab, [(-100, 0), (100, 0)])
   expect ink_on(tab).is_empty() and not is_erasing(tab) and tab.is_disabled("Roll the wheel")
   tab.click("Undo")
   expect ink_on(tab) == [path([(-100, 0), (100, 0)])] and not is_erasing(tab)
@@ -169,6 +169,18 @@ test "a rub that only shortens a stroke is kept, and so is undoing it" {
   tab.click("Undo")
   tab.reload()
   expect spans(tab) == [(-100.0, 100.0)] and not is_erasing(tab)
+}
+
+test "after a reload, Undo takes a rub's pieces off one at a time" {
+  set_time_limit(120s)
+  tab = open_with_line(address: "/?puzzle=road-3-0")
+  draw_through(tab, [Vector { x: 0.5 }])
+  tab.reload()
+  expect spans(tab) == [(-100.0, -20.0), (21.0, 100.0)]
+  tab.click("Undo")
+  expect spans(tab) == [(-100.0, -20.0)]
+  tab.click("Undo")
+  expect strokes(tab) == 0
 }
 
 test "a rub that touches no ink doesn't replace what another tab has kept" {

@@ -2,9 +2,10 @@
 import random
 import test_tabs { BrowserTab, css }
 import ../page_helpers {
-  draw, draw_through, ink_on, open_game, open_traced, places_of, point_at, strokes,
+  drag_slowly, draw, draw_through, ink_on, marks_on, open_game, open_traced, places_of, point_at,
+  roll, strokes,
 }
-import ../rules/helpers { path }
+import ../rules/helpers { in_fours, path }
 
 with test_tabs
 
@@ -110,6 +111,34 @@ test "in any window, a mouse or a finger draws one stroke through the nearest pl
     expect ink[ink.size - 1].distance_to(nearest_shown(place, corner)) < 1.5
     expect ink.all(it => is_shown(it, corner))
   }
+}
+
+test "off the board, the ink is held at the edge, but whether it's too quick goes by the hand" {
+  set_time_limit(120s)
+  tab = open_game(address: "/?puzzle=road-3-0")
+  tab.resize(1280, 800)
+  is_quick = each(true, false)
+  if is_quick {
+    draw_through(tab, in_fours(path([(400, 0), (600, 0)])) + path([(600, 100)]))
+  } else {
+    drag_slowly(tab, [(400, 0), (600, 0), (600, 100)])
+  }
+
+  expect ink_on(tab) == [path([(400, 0), (490, 0), (490, 100)])]
+  expect tab.is_visible(css(".ink.too-quick")) == is_quick
+}
+
+test "ink that a change of window has hidden is still kept, and still marked" {
+  set_time_limit(120s)
+  tab = open_game(address: "/?puzzle=road-3-0")
+  tab.resize(1280, 800)
+  lines = [[(-400, 0), (400, 0)], [(-100, 330), (100, 330)]]
+  for line in lines { drag_slowly(tab, line) }
+  tab.resize(1600, 560)
+  tab.reload()
+  expect far_corner(tab).y < 330.0 and ink_on(tab) == lines.map(line => path(line))
+  roll(tab)
+  expect marks_on(tab) == ["79", "100"]
 }
 
 // A stroke can only begin where the board shows.

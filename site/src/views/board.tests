@@ -1,5 +1,7 @@
 import test_tabs { css }
-import ../page_helpers { draw, is_at, open_game, places_of, point_at, strokes }
+import ../page_helpers {
+  drag_slowly, draw, is_at, marks_on, open_game, places_of, point_at, reading, roll, strokes,
+}
 import ../rules/helpers { path }
 
 with test_tabs
@@ -12,6 +14,16 @@ test "the page says what it sees in the sketch, and where" {
   draw(tab, [(0, 0), (160, 0), (160, 60), (100, 60), (100, -100)])
   expect tab.texts(css(".reading")) == ["Your sketch has 1 loop and 1 sharp point."]
   expect tab.count(css(".seen")) == 2
+}
+
+test "a turn of 70 degrees is a sharp point, and one of 60 isn't" {
+  set_time_limit(120s)
+  (y, seen, mark) = each((-115, "no sharp points", "100"), (-140, "1 sharp point", "50"))
+  tab = open_game(address: "/?puzzle=road-3-0")
+  drag_slowly(tab, [(-200, y), (0, 0), (200, y)])
+  expect reading(tab) == ["no loops and {seen}"]
+  roll(tab)
+  expect marks_on(tab)[1] == mark
 }
 
 test "ink that's gone over again shows nothing new before the hand-in" {

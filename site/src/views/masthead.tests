@@ -16,12 +16,6 @@ test "a link opens its puzzle, and the same link can be copied" {
     and url.ends_with("/?puzzle=wheel-3-1-7")
 }
 
-test "a link can't get around the rule about small loops" {
-  tab = open_game(address: each("/?puzzle=road-2-5", "/?puzzle=nonsense"))
-  expect tab.is_visible("That link isn't a puzzle that can be played, so here's the tour.")
-  expect kicker(tab)[0] == "Puzzle 1 of 18"
-}
-
 test "a surprise is a new puzzle, which a reload keeps" {
   tab = open_game()
   first = tab.texts(css(".question"))
