@@ -9,6 +9,7 @@ import ./helpers {
 import ./marks { Marks }
 import ./puzzle { Puzzle }
 import ./tour { levels }
+import ./vector { clock_hand }
 
 test "strokes that meet are one line, in any order and either direction" {
   var pieces = [path([(0, 0), (100, 0)]), path([(110, 0), (200, 0)]), path([(190, 3), (300, 3)])]

@@ -2,11 +2,12 @@
 import json { Json }
 import ./closeness { Closeness, Percent, closeness_of }
 import ./features { features_of }
-import ./joining { lines_from, steady_length }
+import ./joining { lines_from }
 import ./line { Line, beads_along, length_of }
 import ./pairing { is_near }
 import ./puzzle { Puzzle }
 import ./shape { Call, compare, shape_mark }
+import ./steadying { steady_length }
 import ./stroke { Stroke }
 import ./vector { Vector }
 
