@@ -2,11 +2,17 @@
 import ./circuits { shortest_circuit }
 import ./heading { alikeness }
 import ./retracing { is_all_over, touches }
-import ./seams { Seam, meeting_seam, overlap_seam, widest_seam }
+import ./seams { Seam, meeting_seam, overlap_seam }
 import ./vector { Vector }
 
 // Ends meet exactly if they're no further apart than rounding to whole units can make them.
 const same_place = 1.5
+
+// A seam that costs less than this has no gap to speak of, and trims nothing.
+const touching_cost = 1.0
+
+// A retrace at a run's end is over no more of the run than its own length, and this many beads.
+const tail_margin = 30
 
 // Where several ends meet, doubling back counts as this much more distance than going straight on.
 const doubling_back = 8.0
@@ -82,8 +88,8 @@ fn without_strays(choices: [(Int, Int, Seam)], runs: [List<Vector>]) -> List<(In
 // A seam moves ink, which can take it off the ink that it was over. So a retrace is only joined to
 // an end that it touches, or to fresh ink that it leads further.
 fn needs_retrace(first: [Vector], retrace: [Vector], seam: Seam, is_first_fresh: Bool) -> Bool {
-  if seam.kind == :straight_on and seam.cost < 1.0 { return true }
-  tail = first[max(first.size - retrace.size - widest_seam, 0)..]
+  if seam.kind == :straight_on and seam.cost < touching_cost { return true }
+  tail = first[max(first.size - retrace.size - tail_margin, 0)..]
   is_first_fresh and not is_all_over(retrace, tail)
 }
 

@@ -1,5 +1,5 @@
 // Makes one run out of two, at a seam that has been chosen.
-import ./heading { alikeness, heading }
+import ./heading { are_doubled_back, heading }
 import ./seams { Seam }
 import ./vector { Vector }
 
@@ -17,7 +17,7 @@ pub fn meeting_place(first: [Vector], second: [Vector], seam: Seam) -> Vector {
   backward = first.reversed()
   (a, b) = (backward[seam.from_first..], second[seam.from_second..])
   middle = (a[0] + b[0]) / 2.0
-  if seam.kind == :overlap or alikeness(a, b) < 0.85 { return middle }
+  if seam.kind == :overlap or not are_doubled_back(a, b) { return middle }
   places = [middle] + backward[..seam.from_first] + second[..seam.from_second]
   places.min_by(place => place.dot(heading(a) + heading(b))) else panic("it has the middle")
 }
