@@ -5,7 +5,7 @@
 import ./circuits { closed_if_ends_meet }
 import ./line { Line, beads_along }
 import ./partners { Joins, other_end, partners_among }
-import ./retracing { split_retraces }
+import ./retracing { Layers, split_retraces, split_spanning_retraces }
 import ./splicing { joined }
 import ./steadying { steadied }
 import ./vector { Vector }
@@ -18,12 +18,12 @@ pub fn lines_from(paths: [List<Vector>]) -> List<Line> {
   // Corners wait until the retraces are out of the way, or one of those could make a false corner.
   // But a run that's over another may be needed to carry a third one on, so those joins come first.
   loop {
-    (fresh, retraces) = split_retraces(runs)
+    Layers { fresh, retraces } = split_retraces(runs)
     runs = chained(fresh + retraces, :plain(fresh.size))
     if runs.size == fresh.size + retraces.size { break }
   }
 
-  (fresh, retraces) = split_retraces(runs, may_span: true)
+  Layers { fresh, retraces } = split_spanning_retraces(runs)
   chained(fresh, :all).map(run => closed_if_ends_meet(run))
     + retraces.map(run => Line { beads: beads_along(run) })
 }

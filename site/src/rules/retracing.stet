@@ -48,30 +48,37 @@ pub fn passes_by(place: Vector, run: [Vector]) -> List<Int> {
 
 pub fn is_over(place: Vector, run: [Vector]) -> Bool { not passes_by(place, run).is_empty() }
 
-// Gives the fresh runs, and then those that are all over another, or over several earlier ones if
-// they may span them. Of two that are over each other, the first is the fresh one.
-pub fn split_retraces(
-  runs: [List<Vector>],
-  may_span: Bool = false,
-) -> (List<List<Vector>>, List<List<Vector>>) {
-  var fresh = List<List<Vector>>(), retraces = List<List<Vector>>()
-  for run in runs {
-    is_retrace = if may_span {
-      run.all(bead => fresh.any(other => is_over(bead, other)))
-    } else {
-      fresh.any(other => is_all_over(run, other))
-    }
+// A retrace is a run that only goes over fresh ones.
+pub data Layers { fresh: List<List<Vector>> = [], retraces: List<List<Vector>> = [] }
 
-    if is_retrace {
-      retraces.push(run)
-    } else {
-      retraces.extend(fresh.filter(other => is_all_over(other, run)))
-      fresh.retain(other => not is_all_over(other, run))
-      fresh.push(run)
-    }
+// Sets aside each run that's all over one other. Of two that are over each other, the first is
+// fresh.
+pub fn split_retraces(runs: [List<Vector>]) -> Layers {
+  var layers = Layers {}
+  for run in runs {
+    is_retrace = layers.fresh.any(other => is_all_over(run, other))
+    if is_retrace { layers.retraces.push(run) } else { layers.add_fresh(run) }
   }
 
-  (fresh, retraces)
+  layers
+}
+
+// Also sets aside each run that's all over several earlier ones, though not over any one of them.
+pub fn split_spanning_retraces(runs: [List<Vector>]) -> Layers {
+  var layers = Layers {}
+  for run in runs {
+    is_retrace = run.all(bead => layers.fresh.any(other => is_over(bead, other)))
+    if is_retrace { layers.retraces.push(run) } else { layers.add_fresh(run) }
+  }
+
+  layers
+}
+
+// An earlier run that's all over the new one turns out to be a retrace.
+fn Layers.add_fresh(edit self, run: [Vector]) {
+  @retraces.extend(@fresh.filter(other => is_all_over(other, run)))
+  @fresh.retain(other => not is_all_over(other, run))
+  @fresh.push(run)
 }
 
 pub fn is_all_over(ink: [Vector], run: [Vector]) -> Bool { ink.all(bead => is_over(bead, run)) }
