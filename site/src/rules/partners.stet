@@ -1,9 +1,10 @@
-// Chooses which end of which run is joined to which.
+// Chooses which end of which run is joined to which. The best fits of the whole sketch are made
+// first, so that an end isn't taken by a stroke that merely passes by.
 import ./circuits { shortest_circuit }
 import ./heading { alikeness }
 import ./retracing { is_all_over, touches }
+import ./runs { End, Runs }
 import ./seams { Seam, meeting_seam, overlap_seam }
-import ./vector { Vector }
 
 // Ends meet exactly if they're no further apart than rounding to whole units can make them.
 const same_place = 1.5
@@ -17,82 +18,127 @@ const tail_margin = 30
 // Where several ends meet, doubling back counts as this much more distance than going straight on.
 const doubling_back = 8.0
 
-// Plain joins make no corners, and leave an end free if it can't have its first choice. There, the
-// runs that come after the fresh ones are each all over another.
-pub type Joins = plain(fresh_count: Int) | all
+// The line comes in along one run to `from`, crosses the seam, and goes on from `to`.
+pub data Join { from: End, to: End, seam: Seam }
 
-pub fn other_end(end: Int) -> Int { end ^ 1 }
+// The joins that have been chosen. Each end has one at most.
+pub type Partners { joins: Map<End, Join> = Map(), far_ends: Map<End, End> = Map() }
 
-// Gives each end at most one partner. The best fits of the whole sketch are made first, so that an
-// end isn't taken by a stroke that merely passes by.
-pub fn partners_among(runs: [List<Vector>], joins: Joins) -> Map<Int, (Int, Seam)> {
-  var choices = List<(Int, Int, Seam)>()
-  for a in 0..runs.size {
-    for b in a + 1..runs.size {
-      (first, second) = (runs[other_end(a)], runs[b])
+pub fn Partners.join_from(self, end: End) -> Join? { @joins.get(end) }
+
+// Makes only the joins that are beyond doubt. These are all that a retrace can take part in.
+pub fn sure_partners(runs: Runs) -> Partners {
+  joins = possible_joins(runs).filter(join => not is_needless_retrace(join, runs))
+  ranked = best_first(without_strays(joins, runs), runs)
+  paired_off(first_choices(ranked).filter(join => join.seam.kind != :corner), runs)
+}
+
+// Makes corners too, and lets an end settle for its second choice.
+pub fn all_partners(runs: Runs) -> Partners {
+  paired_off(best_first(without_strays(possible_joins(runs), runs), runs), runs)
+}
+
+// Each pair of ends is tried once, and that includes the two ends of one run.
+fn possible_joins(runs: Runs) -> List<Join> {
+  var joins = List<Join>()
+  ends = runs.ends()
+  for i, from in ends {
+    first = runs.reaching(from)
+    for to in ends[i + 1..] {
+      second = runs.leaving(to)
       seam = overlap_seam(first, second) else meeting_seam(first, second) else continue
-      if joins is :plain(fresh_count) and b / 2 >= fresh_count {
-        if not needs_retrace(first, second, seam, a / 2 < fresh_count) { continue }
-      }
-
-      choices.push((a, b, seam))
+      joins.push(Join { from, to, seam })
     }
   }
 
-  choices = without_strays(choices, runs)
-  choices.sort_by(((a, b, seam)) => {
-    seam.cost
-      + if seam.kind == :overlap { 0.0 } else { doubling_back * alikeness(runs[a], runs[b]) }
+  joins
+}
+
+// A seam moves ink, which can take it off the ink that it was over. So a retrace is only joined to
+// an end that it touches, or to fresh ink that it leads further.
+fn is_needless_retrace(join: Join, runs: Runs) -> Bool {
+  // Fresh ends come first, so if either is a retrace's, then `to` is.
+  if not runs.is_retrace(join.to) { return false }
+  if join.seam.kind == :straight_on and join.seam.cost < touching_cost { return false }
+  if runs.is_retrace(join.from) { return true }
+  (fresh, retrace) = (runs.reaching(join.from), runs.leaving(join.to))
+  is_all_over(retrace, fresh[max(fresh.size - retrace.size - tail_margin, 0)..])
+}
+
+// Ends that meet exactly may have to wait, to make a corner or to close a line. Meanwhile, neither
+// may be taken by a run that doesn't touch its own.
+fn without_strays(joins: [Join], runs: Runs) -> List<Join> {
+  var met = Set<End>()
+  for join in joins.filter(join => meets_exactly(join, runs)) {
+    met.add(join.from)
+    met.add(join.to)
+  }
+
+  joins.filter(join => {
+    not (met.has(join.from) or met.has(join.to))
+      or touches(runs.leaving(join.from), runs.leaving(join.to))
   })
+}
 
-  // A line isn't joined to itself here, so each free end has another at the far end of its line.
-  var far = List.filled_by(runs.size, end => other_end(end))
-  var partners = Map<Int, (Int, Seam)>()
-  var have_chosen = Set<Int>()
-  for (a, b, seam) in choices {
-    is_doubtful = seam.kind == :corner or have_chosen.has(a) or have_chosen.has(b)
-    have_chosen.add(a)
-    have_chosen.add(b)
-    if (joins is :plain(_) and is_doubtful) or partners.has(a) or partners.has(b) or far[a] == b {
-      continue
-    }
+// A run's own two ends only count if it's long enough to be closed.
+fn meets_exactly(join: Join, runs: Runs) -> Bool {
+  (a, b) = (runs.leaving(join.from), runs.leaving(join.to))
+  (join.from.run != join.to.run or a.size >= shortest_circuit)
+    and a[0].distance_to(b[0]) <= same_place
+}
 
-    // Overlaps at both ends of a run mustn't trim it away altogether.
-    if trimmed_at(other_end(a), partners) + seam.from_first >= runs[a].size { continue }
-    if trimmed_at(other_end(b), partners) + seam.from_second >= runs[b].size { continue }
-    partners[a] = (b, seam)
-    partners[b] = (a, Seam { ..seam, from_first: seam.from_second, from_second: seam.from_first })
-    (far_a, far_b) = (far[a], far[b])
-    far[far_a] = far_b
-    far[far_b] = far_a
+fn best_first(take joins: List<Join>, runs: Runs) -> List<Join> {
+  joins.sort_by(join => join.seam.cost + turning_cost(join, runs))
+  joins
+}
+
+fn turning_cost(join: Join, runs: Runs) -> F64 {
+  if join.seam.kind == :overlap { return 0.0 }
+  doubling_back * alikeness(runs.leaving(join.from), runs.leaving(join.to))
+}
+
+// Keeps each join that's the best for both of its ends.
+fn first_choices(ranked: [Join]) -> List<Join> {
+  var firsts = List<Join>(), have_chosen = Set<End>()
+  for join in ranked {
+    if not have_chosen.has(join.from) and not have_chosen.has(join.to) { firsts.push(join) }
+    have_chosen.add(join.from)
+    have_chosen.add(join.to)
+  }
+
+  firsts
+}
+
+fn paired_off(ranked: [Join], runs: Runs) -> Partners {
+  var partners = Partners {}
+  for join in ranked {
+    if partners.has_room_for(join, runs) { partners.add(join) }
   }
 
   partners
 }
 
-// Ends that meet exactly may have to wait, to make a corner or to close a line. Meanwhile, neither
-// may be taken by a run that doesn't touch its own.
-fn without_strays(choices: [(Int, Int, Seam)], runs: [List<Vector>]) -> List<(Int, Int, Seam)> {
-  var met = Set<Int>()
-  for (a, b, _) in choices {
-    can_join = b != other_end(a) or runs[a].size >= shortest_circuit
-    if can_join and runs[a][0].distance_to(runs[b][0]) <= same_place {
-      met.add(a)
-      met.add(b)
-    }
-  }
-
-  choices.filter(((a, b, _)) => not (met.has(a) or met.has(b)) or touches(runs[a], runs[b]))
+// A line isn't joined to itself here. That's left to circuits.stet.
+fn Partners.has_room_for(self, join: Join, runs: Runs) -> Bool {
+  @can_give(join.from, join.seam.from_first, runs)
+    and @can_give(join.to, join.seam.from_second, runs)
+    and @far_end(join.from) != join.to
 }
 
-// A seam moves ink, which can take it off the ink that it was over. So a retrace is only joined to
-// an end that it touches, or to fresh ink that it leads further.
-fn needs_retrace(first: [Vector], retrace: [Vector], seam: Seam, is_first_fresh: Bool) -> Bool {
-  if seam.kind == :straight_on and seam.cost < touching_cost { return true }
-  tail = first[max(first.size - retrace.size - tail_margin, 0)..]
-  is_first_fresh and not is_all_over(retrace, tail)
+// An end has to be free, and overlaps at both ends of a run mustn't trim it away altogether.
+fn Partners.can_give(self, end: End, trimmed: Int, runs: Runs) -> Bool {
+  if @joins.has(end) { return false }
+  trimmed_opposite = @joins.get(end.opposite())?.seam.from_first else 0
+  trimmed + trimmed_opposite < runs.leaving(end).size
 }
 
-fn trimmed_at(end: Int, partners: Map<Int, (Int, Seam)>) -> Int {
-  if partners.get(end) is some((_, seam)) { seam.from_first } else { 0 }
+// The other free end of the line that a free end is on.
+fn Partners.far_end(self, end: End) -> End { @far_ends.get(end) else end.opposite() }
+
+fn Partners.add(edit self, join: Join) {
+  (a, b) = (@far_end(join.from), @far_end(join.to))
+  @far_ends[a] = b
+  @far_ends[b] = a
+  @joins[join.from] = join
+  @joins[join.to] = Join { from: join.to, to: join.from, seam: join.seam.reversed() }
 }

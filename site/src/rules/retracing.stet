@@ -1,4 +1,4 @@
-// Tells where ink goes over other ink. A run is beads that are about one spacing apart.
+// Tells where ink goes over other ink. A run's beads are about one spacing apart.
 import ./line { spacing }
 import ./vector { Vector }
 

@@ -34,6 +34,11 @@ pub type Kind =
 // How to join one run of beads to the next: how many to trim from each, and how poor a fit that is.
 pub data Seam { from_first: Int, from_second: Int, cost: F64, kind: Kind = :corner }
 
+// The same seam, for a line that goes the other way.
+pub fn Seam.reversed(self) -> Seam {
+  Seam { ..self, from_first: @from_second, from_second: @from_first }
+}
+
 // The second run may set out over the first, anywhere along it, and carry on past its end.
 pub fn overlap_seam(first: [Vector], second: [Vector]) -> Seam? {
   var seams = List<Seam>()
