@@ -5,6 +5,24 @@ import ./vector { Vector }
 // A crossing with less room than this is taken for a sharp point that was drawn carelessly.
 const narrowest_width = 11.0
 
+// A stretch that's longer than this many of its widths is a line that was retraced, however much it
+// holds.
+const sliver_widths = 14.0
+
+// A stretch that has this much of another's beads is that one again.
+const repeat_percent = 80
+
+// A stretch is woven with one that overlaps it, unless that's at least this much of its length. A
+// hoop's woven curve has stretches of two sizes, which differ by nearly a third.
+const weave_percent = 140
+
+// A thin stretch is another's twin only if it has over this much of its length, and of its width.
+const twin_length_percent = 75
+const twin_width_share = 0.5
+
+// The longer half of a figure of eight is at most this much of the shorter one's length.
+const other_half_percent = 150
+
 // This bounds the work on a long scribble. No stretch of a puzzle's curve is cut short by it.
 const most_beads = 600
 
@@ -13,54 +31,68 @@ const most_beads = 600
 const hair = Vector { x: 0.001, y: 0.000618 }
 
 // A loop has `size` beads, from `start` on.
-pub data Loop { start: Int, size: Int, middle: Vector, width: F64, is_clockwise: Bool }
+pub data Loop { start: Int, size: Int, middle: Vector, width: F64 }
 
 pub fn Loop.has(self, position: Int, line: Line) -> Bool {
   (position - @start).floor_mod(line.beads.size) < @size
 }
 
+// Any part of a line that comes back to cross itself. It may be a loop, a sliver or part of a star.
+data Stretch { start: Int, size: Int, middle: Vector, width: F64, is_clockwise: Bool }
+
 pub fn loops_in(line: Line) -> List<Loop> {
   stretches = crossed_stretches(line)
-  var distinct = List<Loop>()
-  for stretch in stretches.filter(has_room).sorted_by(stretch => stretch.size) {
-    if not distinct.any(other => repeats(stretch, other, line)) { distinct.push(stretch) }
-  }
-
-  // Only one of a star's stretches may have room, so the thin ones count toward its weave too.
-  thin = stretches.filter(stretch => not has_room(stretch))
-  distinct.filter(stretch => {
-    not distinct.any(other => is_woven_with(stretch, other, line))
-      and not thin.any(other => is_woven_with_twin(stretch, other, line))
-  })
+  roomy = without_repeats(stretches.filter(it => it.has_room()), line)
+  rivals = roomy + stretches.filter(it => not it.has_room())
+  roomy
+    .filter(stretch => not rivals.any(rival => stretch.is_woven_with(rival, line)))
+    .map(it => Loop { start: it.start, size: it.size, middle: it.middle, width: it.width })
 }
 
-fn repeats(stretch: Loop, other: Loop, line: Line) -> Bool {
-  5 * shared_beads(stretch, other, line) >= 4 * other.size
+fn Stretch.has_room(self) -> Bool {
+  @width >= max(narrowest_width, F64(@size) * spacing / sliver_widths)
+}
+
+// Of those that go around the same place, only the shortest is kept.
+fn without_repeats(stretches: [Stretch], line: Line) -> List<Stretch> {
+  var distinct = List<Stretch>()
+  for stretch in stretches.sorted_by(it => it.size) {
+    if not distinct.any(other => stretch.repeats(other, line)) { distinct.push(stretch) }
+  }
+
+  distinct
+}
+
+fn Stretch.repeats(self, other: Stretch, line: Line) -> Bool {
+  100 * shared_beads(self, other, line) >= repeat_percent * other.size
 }
 
 // A star crosses itself too, but nobody sees loops in it. Its stretches overlap others of much the
 // same size, whereas a loop is clearly shorter than any stretch that it overlaps.
-fn is_woven_with(stretch: Loop, other: Loop, line: Line) -> Bool {
-  other != stretch and shared_beads(stretch, other, line) > 0 and 5 * other.size < 7 * stretch.size
+fn Stretch.is_woven_with(self, rival: Stretch, line: Line) -> Bool {
+  100 * rival.size < weave_percent * @size
+    and rival != self
+    and (rival.has_room() or rival.is_twin_of(self, line))
+    and shared_beads(self, rival, line) > 0
 }
 
-// A thin stretch is only a twin if it's much the same shape, and not a wobble or a second lap.
-fn is_woven_with_twin(stretch: Loop, thin: Loop, line: Line) -> Bool {
-  4 * thin.size > 3 * stretch.size
-    and 2.0 * thin.width > stretch.width
-    and is_woven_with(stretch, thin, line)
-    and not repeats(thin, stretch, line)
+// Only one of a star's stretches may have room, so a thin one counts too. But it has to be much the
+// same shape, and not a wobble or a second lap.
+fn Stretch.is_twin_of(self, roomy: Stretch, line: Line) -> Bool {
+  100 * @size > twin_length_percent * roomy.size
+    and @width > twin_width_share * roomy.width
+    and not @repeats(roomy, line)
 }
 
-fn shared_beads(a: Loop, b: Loop, line: Line) -> Int {
+fn shared_beads(a: Stretch, b: Stretch, line: Line) -> Int {
   [-1, 0, 1].sum(lap => {
     start = b.start + lap * line.beads.size
     max(min(a.start + a.size, start + b.size) - max(a.start, start), 0)
   })
 }
 
-fn crossed_stretches(line: Line) -> List<Loop> {
-  var found = List<Loop>()
+fn crossed_stretches(line: Line) -> List<Stretch> {
+  var found = List<Stretch>()
   count = line.beads.size
   for before in 0..count {
     longest = min(most_beads, if line.is_closed { count / 2 } else { count - before - 2 })
@@ -79,16 +111,11 @@ fn crossed_stretches(line: Line) -> List<Loop> {
 
 // A crossing cuts a closed line in two. The longer part is only a loop in a figure of eight, where
 // it's about the same size and goes around the other way.
-fn other_half(stretch: Loop, line: Line) -> Loop? {
+fn other_half(stretch: Stretch, line: Line) -> Stretch? {
   size = line.beads.size - stretch.size
-  if not line.is_closed or 2 * size > 3 * stretch.size { return none }
+  if not line.is_closed or 100 * size > other_half_percent * stretch.size { return none }
   rest = measured(line, (stretch.start + stretch.size) % line.beads.size, size)
   if rest.is_clockwise == stretch.is_clockwise { none } else { rest }
-}
-
-// A long sliver is a line that was retraced, however much it holds.
-fn has_room(stretch: Loop) -> Bool {
-  stretch.width >= max(narrowest_width, F64(stretch.size) * spacing / 14.0)
 }
 
 // Whether the links that leave two beads cross each other.
@@ -102,7 +129,7 @@ fn turns_right(a: Vector, b: Vector, c: Vector) -> Bool { (b - a).cross(c - a) >
 
 // The width is four times the area over the length. That's the diameter of a round loop, and less
 // for a thin one.
-fn measured(line: Line, start: Int, size: Int) -> Loop {
+fn measured(line: Line, start: Int, size: Int) -> Stretch {
   var sum = Vector {}, area = 0.0
   for i in 0..size {
     sum += line.bead(start + i)
@@ -110,5 +137,5 @@ fn measured(line: Line, start: Int, size: Int) -> Loop {
   }
 
   width = 4.0 * area.abs() / (F64(size) * spacing)
-  Loop { start, size, middle: sum / F64(size), width, is_clockwise: area > 0.0 }
+  Stretch { start, size, middle: sum / F64(size), width, is_clockwise: area > 0.0 }
 }
