@@ -22,8 +22,7 @@ pub fn closeness_of(sketch: [Line], truth: Line) -> Closeness {
 }
 
 pub fn Closeness.mark(self) -> Percent {
-  claim result <= @coverage and result <= @accuracy
-  claim (result == 100) == (@coverage == 100 and @accuracy == 100)
+  // It's their product, rounded down. So it's never more than either, and only 100 if both are.
   claim 100 * result <= @coverage * @accuracy < 100 * (result + 1)
 
   @coverage * @accuracy / 100

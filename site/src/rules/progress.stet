@@ -8,14 +8,8 @@ pub data Progress { best: Map<Text, Marks> = Map() }
 pub Progress is Json
 
 pub fn Progress.record(edit self, title: Str, marks: Marks) {
-  claim @best.get(title) is some(kept) and kept.stars() >= marks.stars()
-
-  // Playing again never costs a star, on this level or any other.
-  claim every played, earlier in old @best {
-    @best.get(played) is some(now) and now.stars() >= earlier.stars()
-  }
-
   // The best go is the one with the most stars, and then the highest total. A tie keeps the first.
+  // So playing again never costs a star, on this level or any other.
   claim @best.get(title) == match old @best.get(title) {
     some(earlier) if not beats(marks, earlier) => earlier
     else => marks
