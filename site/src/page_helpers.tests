@@ -5,9 +5,9 @@ import test_tabs { BrowserTab, css, open_blank_tab }
 import ./rules/challenge_drafts { ChallengeDrafts, Turn }
 import ./rules/drafts { Drafts }
 import ./rules/helpers { in_fours, path, sample_codes, sample_lineup, seen_along, stroke_along }
+import ./rules/ink { Ink }
 import ./rules/lineup { puzzle_at }
 import ./rules/link
-import ./rules/pace { Ink }
 import ./rules/tour { levels }
 import ./rules/vector { Vector }
 

@@ -2,8 +2,8 @@
 // is quick, and can never write over another tab's hand-in.
 import json { Json }
 import ./challenges { Challenge }
+import ./ink { Ink }
 import ./lineup { Lineup }
-import ./pace { Ink }
 
 // One puzzle of one challenge.
 pub data Turn { lineup: Lineup, index: Int }

@@ -1,9 +1,9 @@
 // The challenges that are kept, and the one go that the player has had at each of their puzzles.
 import json { Json }
 import ./arrangement { Arrangement }
+import ./ink { Ink }
 import ./lineup { Lineup, lineup_size }
 import ./marks { Marks }
-import ./pace { Ink }
 import ./scorecard { Scorecard }
 
 pub const most_kept = 10

@@ -2,7 +2,7 @@
 // drawn on last.
 import json { Json }
 import ./arrangement { Arrangement }
-import ./pace { Ink }
+import ./ink { Ink }
 import ./tour
 
 pub data Drafts { sketches: Map<Arrangement, List<Ink>> = Map() }

@@ -1,6 +1,5 @@
 // Watches the places that a pen is reported at, to tell whether it went too quickly to be read
 // well. A stroke can't tell, since it keeps only its bends.
-import ./stroke { Stroke }
 import ./vector { Vector }
 
 // A pen is too quick if it turns by more than this many degrees, at either end of a wider gap.
@@ -9,9 +8,6 @@ const sharpest_turn = 30.0
 
 // Places are worked out from pixels, so equal ones can differ by this much.
 const rounding = 0.001
-
-// A finished stroke. Marking is only ever given the stroke itself.
-pub data Ink { stroke: Stroke, is_too_quick: Bool = false }
 
 pub type Pace { place: Vector, last_move: Vector? = none, pub readonly is_too_quick: Bool = false }
 

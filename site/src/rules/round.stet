@@ -1,10 +1,9 @@
 // One go at one puzzle: the player sketches, and then hands the sketch in.
 import extra/undo
+import ./ink { Ink, strokes_of }
 import ./marks { Report, report_on }
-import ./pace { Ink }
 import ./puzzle { Puzzle }
 import ./rub { Rub }
-import ./stroke { Stroke }
 
 const undo_steps = 100
 
@@ -22,8 +21,6 @@ pub type Round {
   claim if @is_erasing { not @sketch.is_empty() and @report is none }
   // The marks are always those of the sketch that's on the board, however quick it was.
   claim if @report is some(report) { identical(report, report_on(strokes_of(@sketch), @puzzle)) }
-
-pub fn strokes_of(sketch: [Ink]) -> List<Stroke> { sketch.map(ink => ink.stroke) }
 
 // A sketch that was kept is drawn again, so that Undo can take off each of its strokes.
 pub fn Round.new(take puzzle: Puzzle, kept: [Ink]) -> Round {

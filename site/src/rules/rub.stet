@@ -2,7 +2,8 @@
 //
 // A stroke's places are whole units, so a cut's end has to be rounded. If each move cut what the
 // last had left, the ink would creep. So a rub marks what it takes on the sketch as it first was.
-import ./pace { Ink, Pace }
+import ./ink { Ink }
+import ./pace { Pace }
 import ./stroke { Point, Stroke }
 import ./vector { Vector }
 

@@ -2,11 +2,11 @@
 import math { pi }
 import ../rules/challenges { Go }
 import ../rules/features { features_of }
+import ../rules/ink { Ink, strokes_of }
 import ../rules/marks { lines_of }
-import ../rules/pace { Ink }
 import ../rules/progress { Progress }
 import ../rules/puzzle { Puzzle }
-import ../rules/round { Edit, Round, strokes_of }
+import ../rules/round { Edit, Round }
 import ../rules/tour
 import ./address
 import ./challenge

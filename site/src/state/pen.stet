@@ -1,7 +1,8 @@
 // The stroke that's being drawn, or the rub that's being made. It changes the round's sketch when
 // the pen comes up.
 import ../rules/frame { Frame }
-import ../rules/pace { Ink, Pace }
+import ../rules/ink { Ink }
+import ../rules/pace { Pace }
 import ../rules/rub { Rub }
 import ../rules/stroke { Point, Stroke }
 import ../rules/vector { Vector }

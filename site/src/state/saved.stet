@@ -4,9 +4,9 @@ import ../rules/arrangement { Arrangement }
 import ../rules/challenge_drafts { ChallengeDrafts, Turn }
 import ../rules/challenges { Challenge, Challenges }
 import ../rules/drafts { Drafts }
+import ../rules/ink { Ink }
 import ../rules/lineup { Lineup }
 import ../rules/marks { Marks }
-import ../rules/pace { Ink }
 import ../rules/progress { Progress }
 import ../rules/scorecard { Scorecard }
 import ../rules/tour
