@@ -1,6 +1,7 @@
 // The keyboard's shortcuts.
 import widgets/shortcuts { Command }
 import ./game
+import ./wheel
 
 pub type Order = nudge | roll | eraser | undo | redo
 
@@ -17,7 +18,7 @@ var listener = shortcuts.Listener()
 pub fn press(event: KeyEvent) {
   order = @listener.press(event, all) else return
   match order {
-    :nudge => if game.round.is_open() { game.nudge(0s) }
+    :nudge => if game.round.is_open() { wheel.nudge(0s) }
     :roll => game.hand_in()
     :eraser => if not event.repeat { game.toggle_eraser() }
     :undo => game.change_sketch(:undo)

@@ -1,5 +1,4 @@
-// The round that's being played, and the rolling of its wheel.
-import math { pi }
+// The round that's being played.
 import ../rules/challenges { Go }
 import ../rules/features { features_of }
 import ../rules/ink { Ink, strokes_of }
@@ -13,17 +12,9 @@ import ./challenge
 import ./pen
 import ./saved
 import ./turtle
+import ./wheel
 
 pub var round = resumed(opening_puzzle())
-
-// Where the wheel is, and how much of the true curve shows.
-pub var step = 0
-pub var traced_step = 0
-
-live track = @round.puzzle.arrangement().track
-
-// Until the sketch is handed in, no more of the answer shows than the nudge does.
-tested claim if @round.is_open() { @step <= @traced_step <= @track.nudge_step() }
 
 // A go on the tour is safe from the moment that it's handed in, however the player then leaves.
 tested claim if @round.report is some(report) {
@@ -67,7 +58,7 @@ pub type Phase = sketching | rolling | marked
 
 pub live phase: Phase = if @round.is_open() {
   :sketching
-} else if @traced_step < @track.last_step() {
+} else if not wheel.has_traced_all {
   :rolling
 } else {
   :marked
@@ -90,16 +81,11 @@ pub fn start(take puzzle: Puzzle, is_blank: Bool = false) {
   put_on_board(if is_blank { Round(puzzle, []) } else { resumed(puzzle) })
 }
 
-// A round that has been handed in is shown with its wheel stopped.
 pub fn put_on_board(take next: Round) {
-  roll_to_end.stop()
-  nudge.stop()
   turtle.put_away()
   @round = next
-  @step = 0
-  @traced_step = 0
+  wheel.set_up()
   Window.scroll_into_view("board")
-  if @round.is_open() { nudge(500ms) } else { skip_to_end() }
 }
 
 pub fn try_again() { start(@round.puzzle, is_blank: true) }
@@ -119,61 +105,5 @@ pub fn hand_in() {
     saved.record(@round.puzzle.arrangement(), report.marks())
   }
 
-  nudge.stop()
-  roll_to_end()
-}
-
-// Stops the wheel at any step of the journey, but only once the sketch has been handed in.
-pub fn wind_to(wanted: Int) {
-  if @round.is_open() { return }
-  roll_to_end.stop()
-  show_step(wanted)
-}
-
-pub fn skip_to_end() { wind_to(@track.last_step()) }
-
-pub action roll_to_end() {
-  restart if running
-
-  @step = 0
-  await roll_to(@track.last_step(), 3s + 6ms * @round.puzzle.line.beads.size)
-}
-
-task first_nudge {
-  if @round.is_open() { nudge(500ms) }
-}
-
-// Rolls a little way and back again, which leaves the very beginning of the curve.
-pub action nudge(delay: Duration) {
-  restart if running
-
-  await sleep(delay)
-  await roll_to(@track.nudge_step(), 700ms)
-  await roll_to(0, 700ms)
-}
-
-fn show_step(shown: Int) {
-  @step = shown
-  @traced_step = max(@traced_step, shown)
-}
-
-fn roll_to(goal: Int, time: Duration) {
-  if Window.matches_media("(prefers-reduced-motion: reduce)") {
-    show_step(goal)
-    await sleep(700ms)
-    return
-  }
-
-  from = @step
-  var progress = 0.0
-  var last_frame = await Window.next_frame()
-  while progress < 1.0 {
-    now = await Window.next_frame()
-
-    // A hidden tab gets no frames, so a long gap counts as a short one.
-    progress = min(progress + min(now - last_frame, 250.0) / F64(time.ms()), 1.0)
-    last_frame = now
-    eased = (1.0 - (pi * progress).cos()) / 2.0
-    show_step(from + (F64(goal - from) * eased).round().to_int_clamped())
-  }
+  wheel.roll_to_end()
 }

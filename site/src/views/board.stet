@@ -7,6 +7,7 @@ import ../rules/vector { Vector }
 import ../state/game
 import ../state/pen
 import ../state/turtle
+import ../state/wheel
 import ./machine_picture { Afterimages, Dot, TrackPicture, WheelPicture }
 import ./markers { DrawnFeatures, Verdicts }
 import ./svg_text { moved_to, path_through }
@@ -68,16 +69,16 @@ pub view Board() {
     >
       <TrackPicture machine={@machine}/>
       if game.phase != :sketching {
-        <Afterimages machine={@machine} until_step={game.traced_step}/>
+        <Afterimages machine={@machine} until_step={wheel.traced_step}/>
       }
-      <WheelPicture machine={@machine} step={game.step}/>
+      <WheelPicture machine={@machine} step={wheel.step}/>
       <Ink/>
       <Trail/>
       if game.phase == :sketching { <DrawnFeatures features={game.drawn_features}/> }
       if game.phase == :marked and game.round.report is some(report) and report.has_enough_ink {
         <Verdicts report={report}/>
       }
-      <Dot machine={@machine} step={game.step}/>
+      <Dot machine={@machine} step={wheel.step}/>
       if pen.eraser_place is some(place) {
         <circle class="eraser" r={rub.reach} transform={moved_to(place)}/>
       }
@@ -101,7 +102,7 @@ pub view Board() {
 
 // The glow is just as wide as the band in which ink gets full credit.
 view Trail() {
-  live curve = path_through(game.round.puzzle.trail_to(game.traced_step))
+  live curve = path_through(game.round.puzzle.trail_to(wheel.traced_step))
 
   <path class="glow" stroke-width={2 * free_gap} d={@curve}/>
   <path class="truth" d={@curve}/>

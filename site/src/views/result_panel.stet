@@ -5,6 +5,7 @@ import ../rules/wording
 import ../state/challenge
 import ../state/course
 import ../state/game
+import ../state/wheel
 import ./stars { Stars }
 
 fn comment_on(marks: Marks) -> Str {
@@ -72,7 +73,7 @@ view Mark(label: Str, mark: Int, friends: Int?, children: view()) {
 
 view Replay() {
   <div class="replay">
-    <button class="ghost" on.click={game.roll_to_end()}>
+    <button class="ghost" on.click={wheel.roll_to_end()}>
       <Icon name={icons.rotate_cw}/>"Replay"
     </button>
     <input
@@ -80,8 +81,8 @@ view Replay() {
       aria-label="Wind the wheel"
       min="0"
       max={game.round.puzzle.arrangement().track.last_step()}
-      value={game.step}
-      on.input={game.wind_to(value)}
+      value={wheel.step}
+      on.input={wheel.wind_to(value)}
     />
   </div>
 }

@@ -3,6 +3,7 @@ import icons { Icon }
 import ../rules/wording
 import ../state/challenge
 import ../state/game
+import ../state/wheel
 
 pub view SketchPanel() {
   live arrangement = game.round.puzzle.arrangement()
@@ -38,7 +39,7 @@ pub view SketchPanel() {
   </p>
   if game.phase == :rolling {
     <div class="actions">
-      <button class="ghost" autofocus on.click={game.skip_to_end()}>"Skip to the end"</button>
+      <button class="ghost" autofocus on.click={wheel.skip_to_end()}>"Skip to the end"</button>
     </div>
   } else {
     <Tools/>
@@ -56,7 +57,7 @@ pub view SketchPanel() {
 
 view Tools() {
   <div class="actions tools">
-    <button on.click={game.nudge(0s)}><Icon name={icons.hand}/>"Nudge"</button>
+    <button on.click={wheel.nudge(0s)}><Icon name={icons.hand}/>"Nudge"</button>
     <button disabled={not game.round.history.can_undo()} on.click={game.change_sketch(:undo)}>
       <Icon name={icons.undo_2}/>"Undo"
     </button>
