@@ -9,6 +9,7 @@ import ./state/challenge
 import ./state/commands
 import ./state/course
 import ./state/game
+import ./state/keeping
 import ./views/board { Board }
 import ./views/masthead { Masthead }
 import ./views/result_panel { ResultPanel }
@@ -55,7 +56,7 @@ view Title() {
         "Free play"
       }
     </span>
-    <span>"{game.shown_progress.stars()} of {most_stars * levels.size} stars"</span>
+    <span>"{keeping.shown_progress.stars()} of {most_stars * levels.size} stars"</span>
   </p>
   <h2>{course.level?.title else "Off the tour"}</h2>
 }

@@ -9,16 +9,11 @@ import ../rules/lineup { Lineup }
 import ../rules/marks { Marks }
 import ../rules/progress { Progress }
 import ../rules/scorecard { Scorecard }
-import ../rules/tour
 
 live slot = storage.slot("progress", Progress {})
 pub live progress = @slot.value
 
-// Only the tour's marks are kept.
-pub fn record(arrangement: Arrangement, marks: Marks) {
-  index = tour.index_of(arrangement) else return
-  @slot.change(it => it.record(tour.levels[index].title, marks))
-}
+pub fn record(title: Str, marks: Marks) { @slot.change(it => it.record(title, marks)) }
 
 // If the browser won't store these, they still last until the page is closed.
 live drafts = storage.slot("sketches", Drafts {}, shows_notice: false)

@@ -52,7 +52,7 @@ pub view ResultPanel(report: Report) {
   </section>
   <Replay/>
   <div class="actions">
-    if not challenge.is_on { <button on.click={game.try_again()}>"Try again"</button> }
+    if not challenge.is_on { <button on.click={course.try_again()}>"Try again"</button> }
     <button class="primary" on.click={course.play_next()}>
       if challenge.is_over { "Summary" } else { "Next" }
       <Icon name={icons.arrow_right}/>

@@ -3,7 +3,7 @@ import ../rules/arrangement { Arrangement }
 import ../rules/machine { Machine }
 import ../rules/tour { Chapter, Level, levels }
 import ../state/course
-import ../state/game
+import ../state/keeping
 import ./stars { Stars }
 import ./svg_text { path_through }
 
@@ -23,7 +23,7 @@ pub view TourStrip() {
 }
 
 view Tile(index: Int, level: Level) {
-  live best = game.shown_progress.best.get(level.title)
+  live best = keeping.shown_progress.best.get(level.title)
   live earned = @best.map(marks => ", {marks.stars().with_noun("star", "stars")}") else ""
 
   <button

@@ -6,7 +6,7 @@ import ../rules/frame { Frame }
 import ../rules/machine { Machine }
 import ../rules/puzzle { Flaw, Puzzle }
 import ../rules/wording
-import ../state/game
+import ../state/course
 import ./machine_picture { Dot, TrackPicture, WheelPicture }
 
 type Outcome = fair(Puzzle) | refused(reason: Text)
@@ -35,7 +35,7 @@ table explain(flaw: Flaw) -> Str {
 pub view Workshop(on.close) {
   fn play() {
     :fair(built) = @outcome else return
-    game.start(built)
+    course.start(built)
     on.close()
   }
 
