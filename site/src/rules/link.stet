@@ -1,5 +1,5 @@
-// The short code that names an arrangement in a link, such as "ring-5-2-4", and the lists of codes
-// and of marks in a challenge's link.
+// The links to a puzzle and to a challenge. A short code such as "ring-5-2-4" names an arrangement,
+// and a challenge's link has a list of those, and perhaps a list of marks.
 import ./arrangement { Arrangement, CircleSize, HillCount, Ratio, Reach, Turns }
 import ./challenges { Challenge }
 import ./closeness { Percent }
@@ -44,13 +44,15 @@ pub fn read_code(code: Str) -> Arrangement? {
   design.arrangement()
 }
 
-pub fn path_to(lineup: Lineup) -> Text { "/?challenge={codes_for(lineup)}" }
+pub fn path_to_puzzle(arrangement: Arrangement) -> Text { "/?puzzle={code_for(arrangement)}" }
+
+pub fn path_to_challenge(lineup: Lineup) -> Text { "/?challenge={codes_for(lineup)}" }
 
 // A link to share has the player's own marks, once there are all five.
 pub fn path_to_share(played: Challenge) -> Text {
-  claim if played.goes.size < 5 { result == path_to(played.lineup) }
+  claim if played.goes.size < 5 { result == path_to_challenge(played.lineup) }
 
-  path = path_to(played.lineup)
+  path = path_to_challenge(played.lineup)
   if Scorecard.of(played.marks()) is some(mine) { "{path}&marks={pairs_for(mine)}" } else { path }
 }
 

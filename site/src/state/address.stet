@@ -4,55 +4,64 @@ import router
 import widgets/toasts
 import ../rules/arrangement { Arrangement }
 import ../rules/challenges { Challenge }
-import ../rules/lineup { Lineup }
+import ../rules/lineup { Lineup, is_fair }
 import ../rules/link
 import ../rules/puzzle { Puzzle }
 import ../rules/scorecard { Scorecard }
 import ../rules/tour
+import ./challenge
 
 // An address that names a challenge names no puzzle, even if the challenge is a bad one.
-pub fn is_challenge() -> Bool { router.query("challenge") is not none }
+fn names_challenge() -> Bool { router.query("challenge") is not none }
 
-pub fn linked_lineup() -> Lineup? { link.read_lineup(try router.query("challenge")) }
+pub fn linked_puzzle() -> Puzzle? {
+  if names_challenge() { return none }
+  arrangement = try link.read_code(try router.query("puzzle"))
+  Puzzle(arrangement) catch _ { return none }
+}
+
+fn linked_lineup() -> Lineup? {
+  lineup = try link.read_lineup(try router.query("challenge"))
+  if is_fair(lineup) { lineup } else { none }
+}
 
 // Marks that can't be read are ignored, with a notice.
-pub fn linked_marks() -> Scorecard? {
+fn linked_marks() -> Scorecard? {
   marks = link.read_scorecard(try router.query("marks"))
   if marks is none {
-    toasts.show("The marks in that link can't be read, so they've been ignored.", kind: :warning)
+    warn("The marks in that link can't be read, so they've been ignored.")
   }
 
   marks
 }
 
-pub fn linked_puzzle() -> Puzzle? {
-  if is_challenge() { return none }
-  arrangement = try link.read_code(try router.query("puzzle"))
-  Puzzle(arrangement) catch _ { return none }
-}
-
-task warn_of_bad_link {
-  if router.query("puzzle") is not none and not is_challenge() and linked_puzzle() is none {
-    toasts.show("That link isn't a puzzle that can be played, so here's the tour.", kind: :warning)
+// By now the page has opened on the linked puzzle, or else on the tour.
+task open_link {
+  if linked_lineup() is some(lineup) {
+    challenge.open(lineup, linked_marks())
+  } else if names_challenge() {
+    warn("That link isn't a challenge that can be played, so here's the tour.")
+  } else if router.query("puzzle") is not none and linked_puzzle() is none {
+    warn("That link isn't a puzzle that can be played, so here's the tour.")
   }
 }
+
+fn warn(notice: Str) { toasts.show(notice, kind: :warning) }
 
 // A reload keeps a puzzle from free play. On the tour, it goes on from where the player has got to.
-pub fn follow(arrangement: Arrangement) {
-  if tour.index_of(arrangement) is none {
-    router.replace("/?puzzle={link.code_for(arrangement)}")
-  } else {
-    router.replace("/")
-  }
+pub fn follow_puzzle(arrangement: Arrangement) {
+  show(if tour.index_of(arrangement) is none { link.path_to_puzzle(arrangement) } else { "/" })
 }
 
 // A friend's marks are left out, or they'd be on show, and a reload would undo a later friend's.
-pub fn follow_challenge(lineup: Lineup) {
-  router.replace(Href.on_this_site(link.path_to(lineup)) else panic("the path leaves the site"))
+pub fn follow_challenge(lineup: Lineup) { show(link.path_to_challenge(lineup)) }
+
+fn show(path: Str) {
+  router.replace(Href.on_this_site(path) else panic("the path leaves the site"))
 }
 
 pub fn copy_puzzle_link(arrangement: Arrangement) {
-  copy_link("/?puzzle={link.code_for(arrangement)}", "this puzzle, without the answer")
+  copy_link(link.path_to_puzzle(arrangement), "this puzzle, without the answer")
 }
 
 pub fn copy_challenge_link(played: Challenge) {

@@ -56,18 +56,6 @@ pub live friends_marks: Marks? = if @current?.friend is some(pairs) and @turn is
   none
 }
 
-task open_link {
-  if not address.is_challenge() { return }
-  if address.linked_lineup() is some(lineup) and is_fair(lineup) {
-    open(lineup, address.linked_marks())
-  } else {
-    toasts.show(
-      "That link isn't a challenge that can be played, so here's the tour.",
-      kind: :warning,
-    )
-  }
-}
-
 pub fn start_new() {
   kept = saved.challenges.kept.map(it => it.lineup)
   open(deal_lineup(Random.below(Int.max_value()), kept), none)
@@ -83,7 +71,7 @@ pub fn come_back(lineup: Lineup) {
 }
 
 // Starts a fair challenge, or returns to it.
-fn open(lineup: Lineup, friend: Scorecard?) {
+pub fn open(lineup: Lineup, friend: Scorecard?) {
   pen.lift()
   saved.open_challenge(lineup, friend)
   resume(saved.challenges.latest(Challenge { lineup, friend }))

@@ -31,7 +31,7 @@ fn resumed(take puzzle: Puzzle) -> Round { Round(puzzle, saved.sketch_for(puzzle
 pub fn start(take puzzle: Puzzle, is_blank: Bool = false) {
   pen.lift()
   challenge.leave()
-  address.follow(puzzle.arrangement())
+  address.follow_puzzle(puzzle.arrangement())
   game.put_on_board(if is_blank { Round(puzzle, []) } else { resumed(puzzle) })
 }
 
