@@ -188,7 +188,7 @@ test "the game plays on if challenges are damaged, before a visit or during one"
   expect strokes(tab) == 2
 }
 
-// The keys keep this in the simulated browser, which is far quicker.
+// Two keys take fewer steps than the pointer would.
 fn add_stroke(tab: BrowserTab) {
   for key in ["up", "space"] { tab.press_in(css("#board"), key) }
 }

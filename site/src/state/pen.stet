@@ -1,12 +1,12 @@
 // The stroke that's being drawn, or the rub that's being made. It changes the round's sketch when
 // the pen comes up.
-import ../rules/frame { Frame }
 import ../rules/ink { Ink }
 import ../rules/pace { Pace }
 import ../rules/rub { Rub }
 import ../rules/stroke { Point, Stroke }
 import ../rules/vector { Vector }
 import ./game
+import ./surface
 import ./turtle
 
 pub type Holder = pointer(id: Int) | keyboard
@@ -43,22 +43,24 @@ pub live eraser_place: Vector? = if not game.round.is_erasing {
 
 // Ink is held at the edge of the board, since it would be marked where it can't be seen. The eraser
 // and the pace still follow the hand.
-pub fn put_down(holder: Holder, place: Vector, board: Frame) {
+fn inked_at(place: Vector) -> Point { Point.nearest(surface.viewport.nearest_shown(place)) }
+
+pub fn put_down(holder: Holder, place: Vector) {
   // A keyboard's stroke stays open between keys, so a pointer has to be able to take over.
   if holder != :keyboard { let_go(:keyboard) }
   if @held is not none or not game.round.is_open() { return }
   @held = if game.round.is_erasing {
     (holder, :rubbing(Rub(game.round.sketch, place)))
   } else {
-    (holder, :drawing(Stroke(Point.nearest(board.nearest_to(place))), Pace(place)))
+    (holder, :drawing(Stroke(inked_at(place)), Pace(place)))
   }
 }
 
-pub fn move_to(holder: Holder, place: Vector, board: Frame) {
+pub fn move_to(holder: Holder, place: Vector) {
   if edit @held is some((owner, work)) and owner == holder {
     match edit work {
       :drawing(stroke, pace) => {
-        stroke = (copy stroke).extended_to(Point.nearest(board.nearest_to(place)))
+        stroke = (copy stroke).extended_to(inked_at(place))
         pace = pace.moved_to(place)
       }
       :rubbing(rub) => rub.move_to(place)

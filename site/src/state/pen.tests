@@ -128,6 +128,17 @@ test "off the board, the ink is held at the edge, but whether it's too quick goe
   expect tab.is_visible(css(".ink.too-quick")) == is_quick
 }
 
+test "a pen is held at the new edge if the window changes in the middle of its stroke" {
+  tab = open_game()
+  tab.resize(1280, 800)
+  point_at(tab, 0, 0)
+  tab.pointer_down()
+  tab.resize(1280, 640)
+  edge = far_corner(tab).y.floor()
+  point_at(tab, 0, 300)
+  expect edge < 300.0 and ink_on(tab)[0].last() == Vector { y: edge }
+}
+
 test "ink that a change of window has hidden is still kept, and still marked" {
   set_time_limit(120s)
   tab = open_game(address: "/?puzzle=road-3-0")

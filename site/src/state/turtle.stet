@@ -1,11 +1,10 @@
 // Drawing by keyboard. The pen is steered, since one that could only go in four directions would
 // leave a sharp point at every turn.
 import math { tau }
-import page
-import ../rules/frame { Frame }
 import ../rules/vector { Vector, clock_hand }
 import ./game
 import ./pen
+import ./surface
 
 const stride = 10.0
 const turn = tau / 24.0
@@ -36,22 +35,14 @@ fn end_of_sketch() -> Vector {
   game.round.sketch.last()?.stroke.tip.place() else game.round.puzzle.path[0]
 }
 
+// The keys keep to the frame, though the sketch that they go on from may end outside it.
 fn go_forward(from: Turtle, is_drawing: Bool = true) {
-  frame = Frame.around(game.round.puzzle.arrangement().track)
-  place = frame.nearest_to(from.place + clock_hand(from.heading) * stride)
+  place = surface.frame.nearest_to(from.place + clock_hand(from.heading) * stride)
   @shown = Turtle { ..from, place }
   if is_drawing {
-    pen.put_down(:keyboard, from.place, board_for(from.place, frame))
-    pen.move_to(:keyboard, place, frame)
+    pen.put_down(:keyboard, from.place)
+    pen.move_to(:keyboard, place)
   } else {
     pen.let_go(:keyboard)
   }
-}
-
-// The keys keep to the frame, but the sketch that they go on from may end outside it. If that was
-// drawn in another window, it may even end off the board.
-fn board_for(start: Vector, frame: Frame) -> Frame {
-  if frame.nearest_to(start) == start { return frame }
-  box = page.rect("#board") else panic("the board has the keys")
-  frame.shown_in(Vector { x: box.width, y: box.height })
 }

@@ -1,11 +1,12 @@
 // The board, where the wheel rolls and the player draws.
 import browser
+import page
 import ../rules/closeness { free_gap }
-import ../rules/frame { Frame }
 import ../rules/rub
 import ../rules/vector { Vector }
 import ../state/game
 import ../state/pen
+import ../state/surface
 import ../state/turtle
 import ../state/wheel
 import ./machine_picture { Afterimages, Dot, TrackPicture, WheelPicture }
@@ -13,33 +14,35 @@ import ./markers { DrawnFeatures, Verdicts }
 import ./svg_text { moved_to, path_through }
 
 live machine = game.round.puzzle.machine
-live frame = Frame.around(@machine.arrangement.track)
-
-fn box_of(event: PointerEvent) -> Vector { Vector { x: event.width, y: event.height } }
-
-fn place_under(pixel: Vector, event: PointerEvent) -> Vector {
-  @frame.place_under(pixel, box_of(event))
-}
 
 fn press(event: PointerEvent) {
   if event.button != 0 { return }
-  place = place_under(Vector { x: event.x, y: event.y }, event)
-  pen.put_down(:pointer(event.id), place, @frame.shown_in(box_of(event)))
+  surface.set_size(event.width, event.height)
+  pen.put_down(:pointer(event.id), surface.viewport.place_under(pixel_of(event)))
 }
 
 fn drag(event: PointerEvent) {
-  pen.hover_at(place_under(Vector { x: event.x, y: event.y }, event))
+  surface.set_size(event.width, event.height)
+  pen.hover_at(surface.viewport.place_under(pixel_of(event)))
   if pen.held is none { return }
-  board = @frame.shown_in(box_of(event))
   for pixel in pixels_passed(event) {
-    pen.move_to(:pointer(event.id), place_under(pixel, event), board)
+    pen.move_to(:pointer(event.id), surface.viewport.place_under(pixel))
   }
 }
+
+// Unlike a pointer's event, a key's doesn't come with the board's size.
+fn steer(event: KeyEvent) {
+  box = page.rect("#board") else panic("the board has the keys")
+  surface.set_size(box.width, box.height)
+  turtle.press(event)
+}
+
+fn pixel_of(event: PointerEvent) -> Vector { Vector { x: event.x, y: event.y } }
 
 // A browser sends one move for each frame. Without the places in between, a quick curve would come
 // out with corners.
 fn pixels_passed(event: PointerEvent) -> List<Vector> {
-  last = Vector { x: event.x, y: event.y }
+  last = pixel_of(event)
   corner = Vector { x: event.client_x, y: event.client_y } - last
   move = browser.event_of(event.handle)?.as<browser.PointerEvent>() else return [last]
   passed = move.get_coalesced_events() catch _ { return [last] }
@@ -53,11 +56,11 @@ pub view Board() {
     <svg
       id="board"
       class.open={game.round.is_open()}
-      viewBox={@frame.view_box()}
+      viewBox={surface.frame.view_box()}
       role="application"
       aria-label="Drawing board. The up arrow {@verb}, left and right steer, and R rolls the wheel."
       tabindex="0"
-      on.keydown={turtle.press(event)}
+      on.keydown={steer(event)}
       on.blur={pen.lift()}
       // A menu would swallow the release, and leave the pen stuck down.
       on.contextmenu={if pen.held is not none { event.prevent_default() }}
